@@ -1,0 +1,100 @@
+// A speaker's audio buffer, and the ledger of what became of each sample that reached it.
+// Samples are known by their position in the stream, so the sound itself is never stored.
+
+// The samples from `first` up to, but not including, `end`.
+pub data Span { first: Size, end: Size } where first <= end
+
+pub fn Span.size(self) -> Size { @end - @first }
+pub fn Span.has(self, sample: Int) -> Bool { @first <= sample < @end }
+
+fn Span.overlaps(self, other: Span) -> Bool { max(@first, other.first) < min(@end, other.end) }
+
+fn Span.part_from(self, sample: Size) -> Span {
+  Span { first: min(max(@first, sample), @end), end: @end }
+}
+
+pub type Buffer {
+  pub readonly capacity: Size,
+  pub readonly cursor: Size = 0,  // the next sample to play
+  pub readonly delivered: Size = 0,
+  pub readonly consumed: Size = 0,
+  pub readonly late: Size = 0,     // dropped, since the cursor had passed them
+  pub readonly no_room: Size = 0,  // dropped, since the buffer was full or their place was taken
+  pub readonly skipped: Size = 0,  // dropped by a jump
+  pub readonly buffered: Size = 0,
+  spans: List<Span> = [],  // in no order, since packets overtake each other
+}
+  // Every delivered sample is counted exactly once.
+  claim @delivered == @consumed + @late + @no_room + @skipped + @buffered
+  claim @buffered == @spans.sum(span => span.size()) and @buffered <= @capacity
+
+  // No sample is held twice, or held again once the cursor has passed it.
+  claim every sample: Int { @spans.count(span => span.has(sample)) <= 1 }
+  claim every span in @spans { @cursor <= span.first }
+
+pub fn Buffer.new(capacity: Size) -> Buffer { Buffer { capacity } }
+
+pub fn Buffer.dropped(self) -> Int { @late + @no_room + @skipped }
+pub fn Buffer.holds(self, sample: Int) -> Bool { @spans.any(span => span.has(sample)) }
+
+spec fn Buffer.held_before(self, sample: Int) -> Int {
+  @spans.sum(span => max(min(span.end, sample) - span.first, 0))
+}
+
+// Keeps the part of a packet that's still ahead of the cursor, if there's room for all of that.
+pub fn Buffer.receive(edit self, packet: Span) {
+  claim @delivered == old @delivered + packet.size()
+  claim @late == old @late + max(min(packet.end, @cursor) - packet.first, 0)
+  claim @cursor == old @cursor and @consumed == old @consumed and @skipped == old @skipped
+
+  timely = packet.part_from(@cursor)
+  @delivered += packet.size()
+  @late += packet.size() - timely.size()
+  if timely.size() == 0 { return }
+
+  if timely.size() > @capacity - @buffered or @spans.any(span => span.overlaps(timely)) {
+    @no_room += timely.size()
+    return
+  }
+
+  @buffered += timely.size()
+  if @spans.find_where(span => span.end == timely.first) is some(at) {
+    @spans[at] = Span { first: @spans[at].first, end: timely.end }
+  } else {
+    @spans.push(timely)
+  }
+}
+
+// Plays the next `count` positions of the stream. Returns how many had no sample, and were silent.
+pub fn Buffer.play(edit self, count: Size) -> Size {
+  claim @cursor == old @cursor + count
+  claim @consumed == old @consumed + (old self).held_before(@cursor)
+  claim result == count - (@consumed - old @consumed)
+  claim @delivered == old @delivered and @skipped == old @skipped
+
+  @cursor += count
+  played = remove_before(edit @spans, @cursor)
+  @buffered -= played
+  @consumed += played
+  count - played
+}
+
+// Jumps forward to `sample`, and drops what it passes. Does nothing if the cursor is past it.
+pub fn Buffer.skip_to(edit self, sample: Size) {
+  claim @cursor == max(old @cursor, sample)
+  claim @skipped == old @skipped + (old self).held_before(@cursor)
+  claim @delivered == old @delivered and @consumed == old @consumed
+
+  @cursor = max(@cursor, sample)
+  passed = remove_before(edit @spans, @cursor)
+  @buffered -= passed
+  @skipped += passed
+}
+
+// Returns how many samples it removed.
+fn remove_before(edit spans: List<Span>, cursor: Size) -> Size {
+  removed = spans.sum(span => span.size() - span.part_from(cursor).size())
+  spans = spans.map(span => span.part_from(cursor))
+  spans.retain(span => span.size() > 0)
+  removed
+}

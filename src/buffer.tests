@@ -1,0 +1,75 @@
+test "a lost packet is silence, and it's dropped if it turns up after its time" {
+  var buffer = Buffer.new(100)
+  buffer.receive(Span { first: 0, end: 10 })
+  buffer.receive(Span { first: 20, end: 30 })
+  expect buffer.play(14) == 4
+
+  buffer.receive(Span { first: 10, end: 20 })
+  expect buffer.late == 4
+  expect buffer.play(11) == 0
+  expect (buffer.delivered, buffer.consumed, buffer.dropped(), buffer.buffered) == (30, 21, 4, 5)
+}
+
+test "a packet that just fits is kept, and one more sample isn't" {
+  var buffer = Buffer.new(10)
+  buffer.receive(Span { first: 0, end: 10 })
+  buffer.receive(Span { first: 10, end: 11 })
+  expect (buffer.buffered, buffer.no_room) == (10, 1)
+}
+
+type Few = Int where 0 <= it <= 12
+type Action = receive(ahead: Few, size: Few) | play(Few) | skip(Few)
+type Fate = buffered | consumed | late | no_room | skipped
+
+// Follows each delivered sample by itself.
+type Model { cursor: Int = 0, fates: List<(Int, Fate)> = [] }
+
+fn Model.count(self, fate: Fate) -> Int { @fates.count(entry => entry.1 == fate) }
+fn Model.holds(self, sample: Int) -> Bool { @fates.has((sample, :buffered)) }
+
+fn Model.receive(edit self, first: Int, end: Int, capacity: Int) {
+  var room = capacity - @count(:buffered), is_taken = false
+  for sample in max(first, @cursor)..end {
+    room -= 1
+    if @holds(sample) { is_taken = true }
+  }
+
+  timely: Fate = if room < 0 or is_taken { :no_room } else { :buffered }
+  for sample in first..end {
+    @fates.push((sample, if sample < @cursor { :late } else { timely }))
+  }
+}
+
+fn Model.move_to(edit self, cursor: Int, fate: Fate) {
+  @cursor = max(@cursor, cursor)
+  for edit entry in @fates {
+    if entry.1 == :buffered and entry.0 < @cursor { entry.1 = fate }
+  }
+}
+
+test "the ledger matches a model that follows every sample" (actions: List<Action>) {
+  var buffer = Buffer.new(10), model = Model {}
+  for action in actions {
+    near = max(model.cursor - 3, 0)
+    match action {
+      :receive(ahead, size) => {
+        buffer.receive(Span { first: near + ahead, end: near + ahead + size })
+        model.receive(near + ahead, near + ahead + size, 10)
+      }
+      :play(count) => {
+        before = model.count(:consumed)
+        model.move_to(model.cursor + count, :consumed)
+        expect buffer.play(count) == count - (model.count(:consumed) - before)
+      }
+      :skip(ahead) => {
+        buffer.skip_to(near + ahead)
+        model.move_to(near + ahead, :skipped)
+      }
+    }
+
+    expect buffer.cursor == model.cursor and buffer.delivered == model.fates.size
+    expect [buffer.buffered, buffer.consumed, buffer.late, buffer.no_room, buffer.skipped]
+      == Fate.all.map(fate => model.count(fate))
+    for sample in near..near + 25 { expect buffer.holds(sample) == model.holds(sample) }
+  }
+}
