@@ -1,0 +1,90 @@
+// The wireless link between the television and one speaker, which delays and loses messages.
+import json { Json }
+import random
+import ./units { Milliseconds, Seconds }
+
+pub type Percent = F64 where 0.0 <= it <= 100.0, "must be from 0 to 100"
+
+// A stretch of true time.
+pub data Period { start: Seconds, length: Seconds }
+
+pub Period is Json {
+  start as "at_s"
+  length as "for_s"
+}
+
+pub fn Period.has(self, time: Duration) -> Bool { @start <= time < @start + @length }
+
+pub data Conditions {
+  delay: Milliseconds = 2ms,           // the least that a message takes to reach the speaker
+  return_delay: Milliseconds? = none,  // the same on the way back, or none if they're equal
+  jitter: Milliseconds = 0ms,          // the mean of an exponential delay that's added to either
+  timing_loss_percent: Percent = 0.0,
+  audio_loss_percent: Percent = 0.0,
+  outages: List<Period> = [],
+}
+
+pub Conditions is Json {
+  delay as "delay_ms"
+  return_delay as "return_delay_ms"
+  jitter as "jitter_ms"
+}
+
+pub type Traffic = audio | timing_request | timing_reply
+
+// Each kind of traffic has its own generator, so changing one leaves the luck of the others alone.
+pub type Link { conditions: Conditions, luck: List<random.Rng> }
+
+pub fn Link.new(take conditions: Conditions, seed: u64) -> Link {
+  Link { conditions, luck: Traffic.all.map(traffic => random.stream(seed, Int(traffic))) }
+}
+
+// Returns the true time at which a message arrives, or none if it's lost.
+pub fn Link.send(edit self, traffic: Traffic, sent: Duration) -> Duration? {
+  (delay, loss_percent) = match traffic {
+    :audio => (@conditions.delay, @conditions.audio_loss_percent)
+    :timing_reply => (@conditions.delay, @conditions.timing_loss_percent)
+    :timing_request => {
+      (@conditions.return_delay else @conditions.delay, @conditions.timing_loss_percent)
+    }
+  }
+
+  edit luck = @luck[Int(traffic)]
+  is_lost = luck.float() * 100.0 < loss_percent
+  jitter = -@conditions.jitter.float_seconds() * (1.0 - luck.float()).ln()
+  arrival = sent + delay + units.duration(jitter)
+
+  if is_lost or @conditions.outages.any(outage => outage.has(sent) or outage.has(arrival)) {
+    return none
+  }
+
+  arrival
+}
+
+test "a quiet link takes its delay, which may differ on the way back" {
+  var link = Link(Conditions { delay: 3ms, return_delay: 5ms }, 1)
+  expect link.send(:audio, 1s) == 1003ms
+  expect link.send(:timing_reply, 1s) == 1003ms
+  expect link.send(:timing_request, 1s) == 1005ms
+}
+
+test "an outage loses what's sent in it, and what would arrive in it" {
+  var link = Link(Conditions { outages: [Period { start: 1s, length: 1s }] }, 1)
+  arrivals = [997ms, 998ms, 1999ms, 2s].map(sent => link.send(:audio, sent))
+  expect arrivals == [999ms, none, none, 2002ms]
+}
+
+test "loss and jitter average what was asked for" {
+  conditions = Conditions { jitter: 4ms, audio_loss_percent: 25.0, timing_loss_percent: 100.0 }
+  var link = Link(conditions, 7), count = 0, total = 0s
+  for _ in 0..10_000 {
+    expect link.send(:timing_request, 0s) is none and link.send(:timing_reply, 0s) is none
+    arrival = link.send(:audio, 0s) else continue
+    expect arrival >= 2ms
+    count += 1
+    total += arrival
+  }
+
+  expect 7350 <= count <= 7650
+  expect (total / count - 6ms).abs() < 150us
+}
