@@ -1,4 +1,4 @@
-// The ranges of the numbers in a room's file. They lie far beyond any real device, and are there to
+// The ranges of the values in a room's file. They lie far beyond any real device, and are there to
 // keep clocks running forward and sample counts exact.
 import time
 
@@ -13,6 +13,8 @@ pub type PositiveMilliseconds = time.Milliseconds
 
 pub type Ppm = F64 where -100_000.0 <= it <= 100_000.0, "must be from -100000 to 100000"
 pub type PositivePpm = F64 where 0.0 < it <= 100_000.0, "must be above 0, and at most 100000"
+
+pub type Name = Text where not it.is_blank(), "can't be blank"
 
 // Rounds to the microsecond, which is as fine as any clock here counts.
 pub fn duration(seconds: F64) -> Duration {
