@@ -1,0 +1,168 @@
+// A speaker's firmware. All that it's ever told is what its own clock shows and which messages have
+// arrived.
+import ./buffer { Buffer }
+import ./controller { Controller, Gains, Limits }
+import ./filter { Filter, Timing }
+import ./gate { Estimate, Gate, LockRule }
+import ./stream { Message, Packet, Stream, Timeline }
+
+pub data Settings {
+  stream: Stream,
+  buffer: Duration,
+  timing: Timing,
+  lock: LockRule,
+  limits: Limits,
+  gains: Gains,
+}
+
+// What a listener would have noticed in one step.
+pub data Glitches {
+  missing: Size = 0,        // samples that were due while it was unmuted, and weren't there
+  ran_empty: Bool = false,  // because the buffer had nothing left at all
+  lost_lock: Bool = false,  // it muted itself, and not for a pause
+}
+
+pub type Speaker {
+  pub readonly buffer: Buffer,
+  pub readonly controller: Controller,
+  pub readonly gate: Gate,
+  pub readonly estimate: Estimate,  // as of the last step
+  stream: Stream,
+  filter: Filter,
+  timeline: Timeline? = none,
+  is_playing: Bool = false,
+  phase: F64 = 0.0,  // how far playback is from the buffer's cursor to the next sample
+  newest: Size = 0,  // the end of the latest audio that has arrived
+  request_interval: Duration,
+  next_request: Duration,
+}
+
+pub fn Speaker.new(settings: Settings, now: Duration) -> Speaker {
+  claim result.gate.is_muted and result.gate.history.size == 0 and result.buffer.delivered == 0
+  claim result.gate.rule == settings.lock and result.controller.limits == settings.limits
+
+  Speaker {
+    buffer: Buffer(settings.stream.whole_samples(settings.buffer)),
+    controller: Controller(settings.gains, settings.limits),
+    gate: Gate(settings.lock),
+    estimate: Estimate { at: now, error: none },
+    stream: settings.stream,
+    filter: Filter(settings.timing),
+    request_interval: settings.timing.interval,
+    next_request: now,
+  }
+}
+
+// Where it is in the program.
+pub fn Speaker.position(self) -> Duration { @stream.length(F64(@buffer.cursor) + @phase) }
+
+pub fn Speaker.is_sounding(self) -> Bool { not @gate.is_muted and @buffer.holds(@buffer.cursor) }
+
+// Returns true if it's time to ask the television what its clock shows.
+pub fn Speaker.asks_for_time(edit self, now: Duration) -> Bool {
+  if now < @next_request { return false }
+  @next_request += (now - @next_request).round_down(@request_interval) + @request_interval
+  true
+}
+
+spec fn samples_in(message: Message) -> Int {
+  if message is :audio(packet) { packet.samples.size() } else { 0 }
+}
+
+// Plays up to `now` from what was buffered at the last step, and then takes in what has arrived.
+pub fn Speaker.step(edit self, now: Duration, inbox: [Message]) -> Glitches {
+  require now >= @estimate.at
+
+  claim @buffer.delivered == old @buffer.delivered + inbox.sum(message => samples_in(message))
+  claim @buffer.cursor >= old @buffer.cursor
+  claim @estimate.at == now and @gate.history == old @gate.history + [@estimate]
+  claim if old @gate.is_muted and not @gate.is_muted {
+    gate.has_earned_lock(@gate.history, @gate.rule)
+  }
+
+  claim controller.is_gradual(
+    old @controller.correction_ppm,
+    @controller.correction_ppm,
+    now - old @estimate.at,
+    @controller.limits,
+  )
+  claim @gate.rule == old @gate.rule and @controller.limits == old @controller.limits
+
+  was_heard = not @gate.is_muted
+  timeline = @timeline
+  silent = if @is_playing { @play(now - @estimate.at) } else { 0 }
+  missing = if was_heard { silent } else { 0 }
+  ran_empty = missing > 0 and @buffer.buffered == 0
+
+  @adjust(now, inbox)
+  Glitches { missing, ran_empty, lost_lock: was_heard and @gate.is_muted and @timeline == timeline }
+}
+
+// Returns how many samples were missing. Playback goes on without them, so that it keeps its place.
+fn Speaker.play(edit self, elapsed: Duration) -> Size {
+  samples = @phase + @stream.samples(elapsed) * (1.0 + @controller.correction_ppm / 1e6)
+  @phase = samples - samples.floor()
+  @buffer.play(stream.whole(samples))
+}
+
+fn Speaker.adjust(edit self, now: Duration, inbox: [Message]) {
+  // Nobody hears a jump.
+  claim if not @gate.is_muted {
+    @buffer.cursor == old @buffer.cursor and identical(@phase, old @phase)
+  }
+
+  for message in inbox {
+    invariant if @is_playing { @buffer.cursor == old @buffer.cursor }
+
+    match message {
+      :timing(exchange) => @filter.add(exchange)
+      :audio(packet) => @receive(packet, now)
+    }
+  }
+
+  elapsed = now - @estimate.at
+  target = @target(now)
+  error = if @is_playing { target.map(position => @position() - position) } else { none }
+  @estimate = Estimate { at: now, error }
+  @gate.observe(@estimate)
+
+  if error is some(ahead) and @estimate.is_within(@gate.rule.resync) {
+    @controller.steer(ahead, elapsed)
+  } else {
+    @is_playing = false
+    if target is some(position) { @try_to_start(position) }
+  }
+}
+
+fn Speaker.receive(edit self, packet: Packet, now: Duration) {
+  if @timeline is not some(known) or packet.timeline.since > known.since {
+    @timeline = packet.timeline
+    @is_playing = false
+  }
+
+  // Until it knows the time, it can't tell what's due, so it keeps the newest audio.
+  @newest = max(@newest, packet.samples.end)
+  if not @is_playing and @filter.television_time(now) is none and @newest > @buffer.capacity {
+    @buffer.skip_to(@newest - @buffer.capacity)
+  }
+
+  @buffer.receive(packet.samples)
+}
+
+// Where it believes that the picture is, or none if that's paused or it can't tell.
+fn Speaker.target(self, now: Duration) -> Duration? {
+  timeline = try @timeline
+  if not timeline.is_playing { return none }
+  timeline.position_at(try @filter.television_time(now))
+}
+
+// Jumps to the target if it has the audio for that. A speaker that's ahead waits for the picture to
+// catch up. It never jumps past the newest audio, or one wild estimate could strand it there.
+fn Speaker.try_to_start(edit self, target: Duration) {
+  due = @stream.samples(target)
+  if due < F64(@buffer.cursor) { return }
+
+  @buffer.skip_to(stream.whole(min(due, F64(@newest))))
+  @phase = due - due.floor()
+  @is_playing = @buffer.holds(@buffer.cursor)
+}

@@ -1,0 +1,125 @@
+import ./buffer { Span }
+import ./filter { Exchange }
+import ./television { Television }
+
+// A speaker that's wired straight to a television, and whose clock is exactly an hour behind.
+type Bench {
+  television: Television,
+  speaker: Speaker,
+  now: Duration = 0s,
+  clock_jump: Duration = 0s,
+}
+
+fn Bench.new(buffer: Duration = 200ms) -> Bench {
+  settings = Settings {
+    stream: Stream { sample_rate: 1000, lead: 100ms },
+    buffer,
+    timing: Timing { interval: 100ms, holdover: 2s },
+    lock: LockRule { tolerance: 1ms, hold: 1s, resync: 5ms },
+    limits: Limits { max_correction_ppm: 300.0, max_slew_ppm_per_s: 100.0 },
+    gains: Gains { name: "test", kp: 0.5 },
+  }
+
+  Bench { television: Television(settings.stream, 1h), speaker: Speaker(settings, 0s) }
+}
+
+// Returns the glitches of the steps that had any.
+fn Bench.run(
+  edit self,
+  length: Duration,
+  is_playing: Bool = true,
+  has_audio: Bool = true,
+  has_timing: Bool = true,
+) -> List<Glitches> {
+  var noticed = List<Glitches>()
+  for _ in 0..length / 10ms {
+    @now += 10ms
+    var inbox = List<Message>()
+    packet = @television.step(1h + @now, is_playing)
+    if has_audio { inbox.push(:audio(packet)) }
+    if @speaker.asks_for_time(@now) and has_timing {
+      answered = 1h + @now + @clock_jump
+      inbox.push(:timing(Exchange { asked: @now, answered, received: @now }))
+    }
+
+    glitches = @speaker.step(@now, inbox)
+    if glitches != Glitches {} { noticed.push(glitches) }
+  }
+
+  noticed
+}
+
+fn locked_bench() -> Bench {
+  var bench = Bench()
+  expect bench.run(2s) == [] and bench.speaker.is_sounding()
+  bench
+}
+
+test "it starts after four exchanges, and is heard once it has held its place for a second" {
+  var bench = Bench()
+  expect bench.run(300ms) == [] and bench.speaker.buffer.consumed == 0
+  expect bench.run(1s) == [] and bench.speaker.gate.is_muted
+  expect bench.run(10ms) == [] and bench.speaker.is_sounding()
+  expect bench.speaker.position() == 1310ms
+}
+
+test "with no timestamps it stays muted, and keeps the newest audio" {
+  var bench = Bench()
+  expect bench.run(10s, has_timing: false) == [] and bench.speaker.gate.is_muted
+  buffer = bench.speaker.buffer
+  expect (buffer.delivered, buffer.skipped, buffer.buffered) == (10_000, 9800, 200)
+}
+
+test "a pause keeps the buffer, and the lock has to be earned again" {
+  var bench = locked_bench()
+  expect bench.run(5s, is_playing: false) == [] and bench.speaker.gate.is_muted
+  expect bench.speaker.buffer.buffered == 100
+  expect bench.run(1010ms) == [] and bench.speaker.gate.is_muted
+  expect bench.run(10ms) == [] and bench.speaker.position() == 3020ms
+  expect bench.speaker.is_sounding()
+}
+
+test "a packet from before a pause doesn't undo it" {
+  var bench = locked_bench()
+  stale = Packet { timeline: bench.television.timeline, samples: Span { first: 0, end: 0 } }
+  _ = bench.run(1s, is_playing: false)
+  _ = bench.speaker.step(bench.now, [:audio(stale)])
+  expect bench.speaker.timeline == bench.television.timeline
+}
+
+test "a lost packet is a gap, and a longer loss empties the buffer" {
+  var bench = locked_bench()
+  expect bench.run(10ms, has_audio: false) + bench.run(1s) == [Glitches { missing: 10 }]
+  expect bench.run(110ms, has_audio: false) == [Glitches { missing: 10, ran_empty: true }]
+  expect bench.run(1s).sum(glitches => glitches.missing) == 100
+  expect bench.speaker.is_sounding() and bench.speaker.position() == bench.now
+}
+
+test "it mutes itself when the holdover runs out" {
+  var bench = locked_bench()
+  expect bench.run(2s, has_timing: false) == []
+  expect bench.run(10ms, has_timing: false) == [Glitches { lost_lock: true }]
+  expect bench.run(2s) == [] and bench.speaker.is_sounding()
+}
+
+test "it follows its timestamps even when they're wrong, muting itself for a large change" {
+  var bench = locked_bench()
+  bench.clock_jump = each(30ms, -30ms)
+  expect bench.run(60s) == [Glitches { lost_lock: true }] and bench.speaker.is_sounding()
+  expect (bench.speaker.position() - bench.now - bench.clock_jump).abs() <= 1ms
+}
+
+test "a wild timestamp doesn't strand it in the future" {
+  var bench = locked_bench()
+  bench.clock_jump = 1h
+  _ = bench.run(100ms)
+  bench.clock_jump = 0s
+  _ = bench.run(120s)
+  expect bench.speaker.is_sounding() and (bench.speaker.position() - bench.now).abs() <= 1ms
+}
+
+test "a buffer that's shorter than the lead drops what it has no room for" {
+  var bench = Bench(buffer: 50ms)
+  expect bench.run(10s).sum(glitches => glitches.missing) > 0
+  expect bench.speaker.buffer.no_room > 0
+}
