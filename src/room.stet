@@ -1,0 +1,72 @@
+// The file that describes a room, and the gains to try in it.
+import json { Json }
+import ./clock { Drift }
+import ./controller { Gains, Limits }
+import ./filter { Timing }
+import ./gate { LockRule }
+import ./network { Conditions, Period }
+import ./stream { Stream }
+import ./units { Name, PositiveMilliseconds, PositiveSeconds, Seconds }
+
+pub data TelevisionPlan { clock: Drift = Drift {}, pauses: List<Period> = [] }
+
+pub TelevisionPlan is Json
+
+pub data SpeakerPlan {
+  name: Name,
+  buffer: PositiveMilliseconds,
+  joins_at: Seconds = 0s,
+  clock: Drift = Drift {},
+  network: Conditions = Conditions {},
+}
+
+pub SpeakerPlan is Json {
+  buffer as "buffer_ms"
+  joins_at as "joins_at_s"
+}
+
+pub data Room {
+  duration: PositiveSeconds,
+  step: PositiveMilliseconds = 10ms,
+  seed: u64 = 1,
+  stream: Stream,
+  limits: Limits,
+  lock: LockRule,
+  timing: Timing = Timing {},
+  television: TelevisionPlan = TelevisionPlan {},
+  speakers: List<SpeakerPlan>,
+  gains: List<Gains>,
+}
+
+pub Room is Json {
+  duration as "duration_s"
+  step as "step_ms"
+}
+
+pub data Invalid { message: Text }
+
+// Reading is strict, since a misspelled name would otherwise be a drift or a loss of zero.
+pub fn parse(source: [u8]) -> Room {
+  room = json.decode_strict<Room>(source) catch e { fail Invalid { message: "{e}" } }
+  check_names("speakers", room.speakers.map(speaker => speaker.name))
+  check_names("gains", room.gains.map(gains => gains.name))
+
+  if room.speakers.first_where(speaker => speaker.joins_at >= room.duration) is some(absent) {
+    fail Invalid { message: "the run ends before {json.quote(absent.name)} joins" }
+  }
+
+  room
+}
+
+fn check_names(list: Str, names: [Name]) {
+  if names.is_empty() { fail Invalid { message: "\"{list}\" can't be empty" } }
+
+  var seen = Set<Text>()
+  for name in names {
+    if seen.has(name) {
+      fail Invalid { message: "\"{list}\" has {json.quote(name)} twice" }
+    }
+
+    seen.add(name)
+  }
+}

@@ -1,0 +1,49 @@
+const example: [u8] = embed "../examples/living-room.json"
+
+// Why the example is refused, once it's been edited.
+fn refusal(before: Str, after: Str) -> Text {
+  _ = parse(example.replace(before, after)) catch e { return e.message }
+  "accepted"
+}
+
+test "the example is read in its units, with defaults for what it leaves out" {
+  room = parse(example)
+  expect (room.duration, room.step, room.lock.tolerance) == (10m, 10ms, 250us)
+  expect room.speakers.map(speaker => speaker.joins_at) == [0s, 0s, 0s, 2m]
+  expect room.speakers[3].network.outages == [Period { start: 330s, length: 100ms }]
+  expect room.gains[1] == Gains { name: "no-integral", kp: 0.4, ki: 0.0 }
+}
+
+test "a mistake is refused, with where it is" {
+  expect refusal(`"jitter_ms": 2`, `"jiter_ms": 2`)
+    == `"speakers[3].network": line 36: jiter_ms isn't allowed here. Did you mean jitter_ms?`
+  expect refusal(`"cold_ppm": 45`, `"cold_ppm": -1e6`)
+    == `"speakers[0].clock.cold_ppm": must be from -100000 to 100000`
+  expect refusal(`"kp": 5`, `"kp": -5`) == `"gains[4].kp": must be from 0 to 1000000`
+  expect refusal(`"kp": 5`, `"kp": "NaN"`) == `"gains[4].kp": must be from 0 to 1000000`
+  expect refusal(`"lead_ms": 150`, `"lead_ms": 0`)
+    == `"stream.lead_ms": must be above 0, and at most a year`
+  expect refusal(`"resync_ms": 3`, `"resync_ms": 0.1`)
+    == `"lock": tolerance_ms can't be above resync_ms`
+  expect refusal(`"right"`, `"left"`) == `"speakers" has "left" twice`
+  expect refusal(`"right"`, `" "`) == `"speakers[1].name": can't be blank`
+  expect refusal(`"firm"`, `"gentle"`) == `"gains" has "gentle" twice`
+  expect refusal(`"joins_at_s": 120`, `"joins_at_s": 600`) == `the run ends before "rear" joins`
+}
+
+test "there has to be a speaker, and gains to try" {
+  expect parse(json.encode(Room { ..parse(example), speakers: [] })) fails Invalid {
+    message: `"speakers" can't be empty`,
+  }
+
+  expect parse(json.encode(Room { ..parse(example), gains: [] })) fails Invalid {
+    message: `"gains" can't be empty`,
+  }
+}
+
+test "a damaged file is read or refused, and never crashes" (position: u16, new_byte: u8?) {
+  var source = copy example
+  at = Int(position) % source.size
+  if new_byte is some(byte) { source[at] = byte } else { source.truncate(at) }
+  _ = parse(source) catch e { expect not e.message.is_empty() }
+}
