@@ -2,8 +2,9 @@
 
 ## Open questions about the spec
 - It doesn't say when a speaker that's been unmuted goes quiet again. Here it does when its
-  estimate passes a second, wider limit, when its timestamps are too old to trust, and at a pause.
-  Each time it has to earn its lock again, so every pause is followed by a short silence.
+  estimate passes a second, wider limit, when its timestamps are too old to trust, when its buffer
+  runs empty, and at a pause. Each time it has to earn its lock again, so every pause is followed by
+  a short silence.
 - It doesn't say what a limit on speed changes is measured against. Here it limits the correction
   that a speaker applies to its own clock, which is all that the speaker can know.
 

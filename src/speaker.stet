@@ -18,8 +18,8 @@ pub data Settings {
 // What a listener would have noticed in one step.
 pub data Glitches {
   missing: Size = 0,        // samples that were due while it was unmuted, and weren't there
-  ran_empty: Bool = false,  // because the buffer had nothing left at all
   lost_lock: Bool = false,  // it muted itself, and not for a pause
+  ran_empty: Bool = false,  // it did that because its buffer had nothing left
 }
 
 pub type Speaker {
@@ -30,7 +30,7 @@ pub type Speaker {
   stream: Stream,
   filter: Filter,
   timeline: Timeline? = none,
-  is_playing: Bool = false,
+  pub readonly is_playing: Bool = false,
   phase: F64 = 0.0,  // how far playback is from the buffer's cursor to the next sample
   newest: Size = 0,  // the end of the latest audio that has arrived
   request_interval: Duration,
@@ -91,11 +91,16 @@ pub fn Speaker.step(edit self, now: Duration, inbox: [Message]) -> Glitches {
   was_heard = not @gate.is_muted
   timeline = @timeline
   silent = if @is_playing { @play(now - @estimate.at) } else { 0 }
-  missing = if was_heard { silent } else { 0 }
-  ran_empty = missing > 0 and @buffer.buffered == 0
+
+  // With nothing left it stops. If it ran on, through a pause that it never heard of, it would end
+  // up far ahead of the picture, and it can't go back.
+  ran_empty = silent > 0 and @buffer.buffered == 0
+  if ran_empty { @is_playing = false }
 
   @adjust(now, inbox)
-  Glitches { missing, ran_empty, lost_lock: was_heard and @gate.is_muted and @timeline == timeline }
+  if not was_heard { return Glitches {} }
+  lost_lock = ran_empty or (@gate.is_muted and @timeline == timeline)
+  Glitches { missing: silent, lost_lock, ran_empty }
 }
 
 // Returns how many samples were missing. Playback goes on without them, so that it keeps its place.

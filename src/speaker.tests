@@ -90,8 +90,10 @@ test "a packet from before a pause doesn't undo it" {
 test "a lost packet is a gap, and a longer loss empties the buffer" {
   var bench = locked_bench()
   expect bench.run(10ms, has_audio: false) + bench.run(1s) == [Glitches { missing: 10 }]
-  expect bench.run(110ms, has_audio: false) == [Glitches { missing: 10, ran_empty: true }]
-  expect bench.run(1s).sum(glitches => glitches.missing) == 100
+  expect bench.run(110ms, has_audio: false)
+    == [Glitches { missing: 10, lost_lock: true, ran_empty: true }]
+  expect bench.run(1s) == [] and bench.speaker.gate.is_muted
+  expect bench.run(200ms) == []
   expect bench.speaker.is_sounding() and bench.speaker.position() == bench.now
 }
 

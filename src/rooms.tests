@@ -1,0 +1,21 @@
+// Rooms for the tests of several modules.
+import ./controller { Gains, Limits }
+import ./gate { LockRule }
+import ./room { Room, SpeakerPlan }
+import ./stream { Stream }
+
+pub fn firm() -> Gains { Gains { name: "firm", kp: 0.5, ki: 0.05 } }
+
+// A speaker with a perfect clock, on a link with no jitter or loss.
+pub fn perfect() -> SpeakerPlan { SpeakerPlan { name: "speaker", buffer: 200ms } }
+
+pub fn with_speakers(take speakers: List<SpeakerPlan>) -> Room {
+  Room {
+    duration: 100s,
+    stream: Stream { lead: 100ms },
+    limits: Limits { max_correction_ppm: 300.0, max_slew_ppm_per_s: 100.0 },
+    lock: LockRule { tolerance: 250us, hold: 1s, resync: 3ms },
+    speakers,
+    gains: [firm()],
+  }
+}

@@ -1,0 +1,133 @@
+// Steps a room through true time. Only this module knows the truth, which it uses to carry messages
+// and to measure each speaker. It tells a speaker nothing but its own clock and its messages.
+import random
+import ./buffer { Buffer }
+import ./clock { Crystal, Drift }
+import ./controller { Gains }
+import ./filter { Exchange }
+import ./network { Link }
+import ./room { Room, SpeakerPlan }
+import ./speaker { Glitches, Settings, Speaker }
+import ./stream { Message, Packet }
+import ./television { Television }
+
+// One speaker at the end of a step.
+pub data Reading {
+  is_muted: Bool,
+  is_sounding: Bool,    // it's unmuted, and has audio to play
+  offset: Duration?,    // how far it truly is ahead of the picture, or none if it's stopped
+  estimate: Duration?,  // what it believes that offset to be
+  correction_ppm: F64,
+  buffered: Duration,
+  glitches: Glitches,
+}
+
+// The speakers are in the room's order, and each is none until it joins.
+pub data Frame { time: Duration, is_paused: Bool, speakers: List<Reading?> }
+
+type InFlight { arrival: Duration, message: Message }
+
+fn arrives_first(a: InFlight, b: InFlight) -> Bool { a.arrival < b.arrival }
+
+// A speaker, with the parts of the world that it can't see.
+type Station { speaker: Speaker, crystal: Crystal, link: Link, in_flight: Heap<InFlight> }
+
+// Each clock starts at a reading of its own, so that no two agree by accident.
+fn switch_on(drift: Drift, at: Duration, edit rng: random.Rng) -> Crystal {
+  Crystal { drift, switched_on: at, first_reading: rng.below(1h.micros()) * 1us }
+}
+
+fn Station.new(room: Room, plan: SpeakerPlan, gains: Gains, edit rng: random.Rng) -> Station {
+  crystal = switch_on(plan.clock, plan.joins_at, edit rng)
+  settings = Settings {
+    stream: room.stream,
+    buffer: plan.buffer,
+    timing: room.timing,
+    lock: room.lock,
+    limits: room.limits,
+    gains,
+  }
+
+  Station {
+    speaker: Speaker(settings, crystal.first_reading),
+    crystal,
+    link: Link(plan.network, rng.next()),
+    in_flight: Heap(),
+  }
+}
+
+fn Station.step(edit self, time: Duration, packet: Packet, television: Crystal) -> Glitches {
+  if @link.send(:audio, time) is some(arrival) {
+    @in_flight.push(InFlight { arrival, message: :audio(packet) }, arrives_first)
+  }
+
+  now = @crystal.reading(time)
+  if @speaker.asks_for_time(now) and @exchange(time, television) is some(reply) {
+    @in_flight.push(reply, arrives_first)
+  }
+
+  var inbox = List<Message>()
+  while @in_flight.peek() is some(next) and next.arrival <= time {
+    inbox.push(next.message)
+    @in_flight.pop(arrives_first)
+  }
+
+  @speaker.step(now, inbox)
+}
+
+// The television answers at once, and each end stamps a message just as it arrives.
+fn Station.exchange(edit self, time: Duration, television: Crystal) -> InFlight? {
+  answered = try @link.send(:timing_request, time)
+  arrival = try @link.send(:timing_reply, answered)
+  exchange = Exchange {
+    asked: @crystal.reading(time),
+    answered: television.reading(answered),
+    received: @crystal.reading(arrival),
+  }
+
+  InFlight { arrival, message: :timing(exchange) }
+}
+
+fn Station.reading(self, room: Room, picture: Duration, glitches: Glitches) -> Reading {
+  Reading {
+    is_muted: @speaker.gate.is_muted,
+    is_sounding: @speaker.is_sounding(),
+    offset: if @speaker.is_playing { @speaker.position() - picture } else { none },
+    estimate: @speaker.estimate.error,
+    correction_ppm: @speaker.controller.correction_ppm,
+    buffered: room.stream.length(F64(@speaker.buffer.buffered)),
+    glitches,
+  }
+}
+
+// Passes each step to `observe`, and returns each speaker's buffer as it is at the end.
+pub fn run<E>(room: Room, gains: Gains, observe: fn(Frame) fails E) -> List<Buffer> {
+  // Nothing that's drawn depends on the gains, so that all of them meet the same luck.
+  var rng = random.new(room.seed)
+  crystal = switch_on(room.television.clock, 0s, edit rng)
+  var stations = room.speakers.map(plan => Station.new(room, plan, gains, edit rng))
+  var television = Television(room.stream, crystal.first_reading)
+
+  var time = 0s
+  while time < room.duration {
+    is_paused = room.television.pauses.any(pause => pause.has(time))
+    now = crystal.reading(time)
+    packet = television.step(now, not is_paused)
+    picture = television.timeline.position_at(now)
+
+    var speakers = List<Reading?>()
+    for edit station in stations {
+      if time < station.crystal.switched_on {
+        speakers.push(none)
+      } else {
+        glitches = station.step(time, packet, crystal)
+        speakers.push(station.reading(room, picture, glitches))
+      }
+    }
+
+    observe(Frame { time, is_paused, speakers })
+    time += room.step
+  }
+
+  stations.map(station => station.speaker.buffer)
+}
