@@ -1,0 +1,109 @@
+// Measures a run as a listener would, from the true offsets. Time in a pause doesn't count.
+import ./buffer { Buffer }
+import ./controller { Gains }
+import ./room { Room }
+import ./simulation { Frame, Reading }
+import ./units
+
+// A summary of many errors. Each figure is none until there's been one.
+pub type Errors {
+  count: Size = 0,
+  total: F64 = 0.0,
+  squares: F64 = 0.0,
+  pub readonly worst: Duration? = none,
+}
+
+fn Errors.add(edit self, error: Duration) {
+  seconds = error.float_seconds()
+  @count += 1
+  @total += seconds
+  @squares += seconds * seconds
+  @worst = max(@worst else 0s, error.abs())
+}
+
+pub fn Errors.mean(self) -> Duration? {
+  if @count == 0 { none } else { units.duration(@total / F64(@count)) }
+}
+
+pub fn Errors.rms(self) -> Duration? {
+  if @count == 0 { none } else { units.duration((@squares / F64(@count)).sqrt()) }
+}
+
+pub data SpeakerScore {
+  time_to_lock: Duration? = none,  // from joining until it's first unmuted
+  longest_mute: Duration = 0s,     // after that
+  muted_for: Duration = 0s,        // as of the last step
+  offset: Errors = Errors {},
+  peak_correction_ppm: F64 = 0.0,
+  least_buffered: Duration? = none,
+  lost_locks: Size = 0,
+  empty_buffers: Size = 0,
+  missing: Size = 0,
+}
+
+fn SpeakerScore.add(edit self, reading: Reading, step: Duration) {
+  @missing += reading.glitches.missing
+  if reading.glitches.lost_lock { @lost_locks += 1 }
+  if reading.glitches.ran_empty {
+    @empty_buffers += 1
+    @least_buffered = 0s
+  }
+
+  if reading.is_muted {
+    @muted_for += step
+    if @time_to_lock is not none { @longest_mute = max(@longest_mute, @muted_for) }
+    return
+  }
+
+  if @time_to_lock is none { @time_to_lock = @muted_for }
+  @muted_for = 0s
+  @peak_correction_ppm = max(@peak_correction_ppm, reading.correction_ppm.abs())
+  @least_buffered = min(@least_buffered else reading.buffered, reading.buffered)
+  if heard_offset(reading) is some(offset) { @offset.add(offset) }
+}
+
+fn heard_offset(reading: Reading) -> Duration? {
+  if reading.is_sounding { reading.offset } else { none }
+}
+
+pub data Score {
+  speakers: List<SpeakerScore>,
+  offset: Errors = Errors {},        // of every speaker that's heard
+  disagreement: Errors = Errors {},  // between the earliest and the latest, when several are heard
+}
+
+fn Score.new(speaker_count: Size) -> Score {
+  Score { speakers: List.filled(speaker_count, SpeakerScore {}) }
+}
+
+fn Score.add(edit self, frame: Frame, step: Duration) {
+  if frame.is_paused { return }
+
+  for at, joined in frame.speakers {
+    if joined is some(reading) { @speakers[at].add(reading, step) }
+  }
+
+  heard = frame.speakers.filter_map(joined => heard_offset(try joined))
+  for offset in heard { @offset.add(offset) }
+  if heard.size >= 2 and heard.min() is some(latest) and heard.max() is some(earliest) {
+    @disagreement.add(earliest - latest)
+  }
+}
+
+// That of the slowest speaker, or none if one never locked.
+pub fn Score.time_to_lock(self) -> Duration? {
+  var slowest = 0s
+  for speaker in @speakers { slowest = max(slowest, try speaker.time_to_lock) }
+  slowest
+}
+
+pub fn Score.lost_locks(self) -> Int { @speakers.sum(speaker => speaker.lost_locks) }
+
+// How one set of gains did.
+pub data Trial { gains: Gains, score: Score, buffers: List<Buffer> }
+
+pub fn trial(room: Room, gains: Gains) -> Trial {
+  var score = Score(room.speakers.size)
+  buffers = simulation.run(room, gains, frame => score.add(frame, room.step))
+  Trial { gains, score, buffers }
+}

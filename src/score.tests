@@ -1,0 +1,65 @@
+import ./speaker { Glitches }
+
+fn heard(offset: Duration) -> Reading {
+  Reading {
+    is_muted: false,
+    is_sounding: true,
+    offset,
+    estimate: 0s,
+    correction_ppm: -20.0,
+    buffered: 90ms,
+    glitches: Glitches {},
+  }
+}
+
+fn muted() -> Reading {
+  Reading { ..heard(1s), is_muted: true, is_sounding: false, correction_ppm: 300.0, buffered: 1ms }
+}
+
+// Adds a second in which the picture moves.
+fn Score.show(edit self, take speakers: List<Reading?>) {
+  @add(Frame { time: 0s, is_paused: false, speakers }, 1s)
+}
+
+fn Score.pause(edit self, take speakers: List<Reading?>) {
+  @add(Frame { time: 0s, is_paused: true, speakers }, 1s)
+}
+
+test "time to lock runs from each speaker's joining, and the room's is the slowest" {
+  var score = Score(2)
+  score.show([muted(), none])
+  score.show([heard(0s), muted()])
+  score.pause([muted(), muted()])
+  score.show([heard(0s), muted()])
+  expect score.time_to_lock() is none
+
+  score.show([heard(0s), heard(0s)])
+  expect score.speakers.map(speaker => speaker.time_to_lock) == [1s, 2s]
+  expect score.time_to_lock() == 2s
+}
+
+test "only what's heard counts as an offset or a disagreement" {
+  var score = Score(3)
+  score.show([heard(5ms), muted(), Reading { ..heard(1s), is_sounding: false }])
+  score.pause([heard(1s), heard(2s), none])
+  expect score.disagreement.rms() is none
+
+  score.show([heard(-1ms), heard(1ms), heard(-3ms)])
+  expect (score.offset.rms(), score.offset.worst) == (3ms, 5ms)
+  expect (score.disagreement.rms(), score.disagreement.worst) == (4ms, 4ms)
+  expect score.speakers[0].offset.mean() == 2ms
+  expect score.speakers[1].peak_correction_ppm == 20.0 and score.speakers[1].least_buffered == 90ms
+}
+
+test "a mute that never ends still counts, along with what caused it" {
+  var score = Score(1)
+  for _ in 0..5 { score.show([muted()]) }
+  score.show([heard(0s)])
+  glitches = Glitches { missing: 7, lost_lock: true, ran_empty: true }
+  score.show([Reading { ..muted(), glitches }])
+  score.show([muted()])
+
+  speaker = score.speakers[0]
+  expect (speaker.longest_mute, speaker.least_buffered) == (2s, 0s)
+  expect (score.lost_locks(), speaker.empty_buffers, speaker.missing) == (1, 1, 7)
+}
