@@ -13,7 +13,8 @@ data Options {
 }
 
 type Command =
-  | compare(room: cli.FileOrDash)  // compare all of the room's gains
+  | compare(room: cli.FileOrDash)            // compare all of the room's gains
+  | show(room: cli.FileOrDash, gains: Text)  // show how each speaker does with the named gains
 
 Options is cli.Cli { command as "COMMAND" }
 
@@ -28,6 +29,11 @@ fn run(options: Options) {
       plan = read_room(file, options.seed)
       trials = cores.map(plan.gains, gains => score.trial(plan, gains))
       io.with_stdout(add => add(report.comparison(plan, trials)))
+    }
+    :show(file, name) => {
+      plan = read_room(file, options.seed)
+      trial = score.trial(plan, plan.gains_named(name))
+      io.with_stdout(add => add(report.details(plan, trial)))
     }
   }
 }

@@ -31,6 +31,21 @@ const comparison = """
 
   """
 
+const details = """
+  plain (kp 1, ki 0): 2 speakers for 60 s, seed 1
+
+           time to  longest   offset                peak   lost    empty  missing     lowest
+  speaker   lock s   mute s  mean ms    rms  worst   ppm  locks  buffers       ms  buffer ms
+  fast       10.77     0.00    0.100  0.100  0.101   101      0        0    0.000     89.917
+  slow       10.79     0.00   -0.050  0.050  0.051    51      0        0    0.000     90.063
+
+             samples                               dropped  for lack   by a
+  speaker  delivered  consumed  dropped  buffered  as late   of room   jump
+  fast       2879040   2843044    31680      4316        0         0  31680
+  slow       1919520   1882558    32639      4323        0         0  32639
+
+  """
+
 fn with_tool(scene: fn()) {
   scenarios.run(main, autostart: false, files: [("pair.json", pair)], scene)
 }
@@ -41,6 +56,14 @@ test "compare prints a row for each set of gains" with scenarios {
     expect run_command("compare -", input: pair) == run_command("compare pair.json")
     expect run_command("compare pair.json --seed 9").stdout
       .starts_with("2 speakers for 60 s, seed 9")
+  })
+}
+
+test "show prints each speaker, and what became of its samples" with scenarios {
+  with_tool(() => {
+    expect run_command("show pair.json plain") == CommandResult { stdout: details }
+    stderr = "lipsync: there are no gains called \"x\", only \"plain\", \"idle\"\n"
+    expect run_command("show pair.json x") == CommandResult { exit_code: 1, stderr }
   })
 }
 

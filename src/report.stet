@@ -1,6 +1,7 @@
 // The tables that the command prints.
 import printf
 import unicode
+import ./buffer { Buffer }
 import ./room { Room }
 import ./score { Score, Trial }
 
@@ -39,6 +40,69 @@ pub fn comparison(room: Room, trials: [Trial]) -> Text {
   }
 
   "{heading(room)}\n\n{aligned(rows)}\n{verdict(trials)}"
+}
+
+// How each speaker did with one set of gains, and what became of its samples.
+pub fn details(room: Room, trial: Trial) -> Text {
+  gains = trial.gains
+  title = "{printf.replace_control_chars(gains.name)} (kp {gains.kp}, ki {gains.ki})"
+  "{title}: {heading(room)}\n\n{speaker_table(room, trial.score)}\n{ledger(room, trial.buffers)}"
+}
+
+fn speaker_table(room: Room, score: Score) -> Text {
+  var rows = header([
+    ("", "speaker"),
+    ("time to", "lock s"),
+    ("longest", "mute s"),
+    ("offset", "mean ms"),
+    ("", "rms"),
+    ("", "worst"),
+    ("peak", "ppm"),
+    ("lost", "locks"),
+    ("empty", "buffers"),
+    ("missing", "ms"),
+    ("lowest", "buffer ms"),
+  ])
+
+  for at, speaker in score.speakers {
+    rows.push([
+      room.speakers[at].name,
+      lock_time(speaker.time_to_lock),
+      seconds(speaker.longest_mute),
+      milliseconds(speaker.offset.mean()),
+      milliseconds(speaker.offset.rms()),
+      milliseconds(speaker.offset.worst),
+      ppm(speaker.peak_correction_ppm),
+      "{speaker.lost_locks}",
+      "{speaker.empty_buffers}",
+      milliseconds(room.stream.length(F64(speaker.missing))),
+      milliseconds(speaker.least_buffered),
+    ])
+  }
+
+  aligned(rows)
+}
+
+fn ledger(room: Room, buffers: [Buffer]) -> Text {
+  var rows = header([
+    ("", "speaker"),
+    ("samples", "delivered"),
+    ("", "consumed"),
+    ("", "dropped"),
+    ("", "buffered"),
+    ("dropped", "as late"),
+    ("for lack", "of room"),
+    ("by a", "jump"),
+  ])
+
+  for at, buffer in buffers {
+    counts: List<Int> = [buffer.delivered, buffer.consumed, buffer.dropped(), buffer.buffered]
+    reasons: List<Int> = [buffer.late, buffer.no_room, buffer.skipped]
+    name: List<Text> = [room.speakers[at].name]
+    rows.push(name + (counts + reasons).map(count => "{count}"))
+  }
+
+  aligned(rows)
 }
 
 fn heading(room: Room) -> Text {

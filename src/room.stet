@@ -58,6 +58,13 @@ pub fn parse(source: [u8]) -> Room {
   room
 }
 
+pub fn Room.gains_named(self, name: Str) -> Gains {
+  @gains.first_where(gains => gains.name == name) else {
+    known = @gains.map(gains => json.quote(gains.name)).join(", ")
+    fail Invalid { message: "there are no gains called {json.quote(name)}, only {known}" }
+  }
+}
+
 fn check_names(list: Str, names: [Name]) {
   if names.is_empty() { fail Invalid { message: "\"{list}\" can't be empty" } }
 
