@@ -116,12 +116,13 @@ fn Speaker.adjust(edit self, now: Duration, inbox: [Message]) {
     @buffer.cursor == old @buffer.cursor and identical(@phase, old @phase)
   }
 
+  knew_time = @filter.television_time(now) is not none
   for message in inbox {
     invariant if @is_playing { @buffer.cursor == old @buffer.cursor }
 
     match message {
       :timing(exchange) => @filter.add(exchange)
-      :audio(packet) => @receive(packet, now)
+      :audio(packet) => @receive(packet, knew_time)
     }
   }
 
@@ -139,7 +140,7 @@ fn Speaker.adjust(edit self, now: Duration, inbox: [Message]) {
   }
 }
 
-fn Speaker.receive(edit self, packet: Packet, now: Duration) {
+fn Speaker.receive(edit self, packet: Packet, knew_time: Bool) {
   if @timeline is not some(known) or packet.timeline.since > known.since {
     @timeline = packet.timeline
     @is_playing = false
@@ -147,7 +148,7 @@ fn Speaker.receive(edit self, packet: Packet, now: Duration) {
 
   // Until it knows the time, it can't tell what's due, so it keeps the newest audio.
   @newest = max(@newest, packet.samples.end)
-  if not @is_playing and @filter.television_time(now) is none and @newest > @buffer.capacity {
+  if not @is_playing and not knew_time and @newest > @buffer.capacity {
     @buffer.skip_to(@newest - @buffer.capacity)
   }
 

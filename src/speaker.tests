@@ -70,6 +70,15 @@ test "with no timestamps it stays muted, and keeps the newest audio" {
   expect (buffer.delivered, buffer.skipped, buffer.buffered) == (10_000, 9800, 200)
 }
 
+test "no packet is refused in the step that it learns the time" {
+  var bench = Bench()
+  _ = bench.run(1s, has_timing: false) + bench.run(390ms)
+  exchange = Exchange { asked: bench.now, answered: 1h + bench.now, received: bench.now }
+  packet = bench.television.step(1h + bench.now + 10ms, true)
+  _ = bench.speaker.step(bench.now + 10ms, [:timing(exchange), :audio(packet)])
+  expect bench.speaker.is_playing and bench.speaker.buffer.no_room == 0
+}
+
 test "a pause keeps the buffer, and the lock has to be earned again" {
   var bench = locked_bench()
   expect bench.run(5s, is_playing: false) == [] and bench.speaker.gate.is_muted
