@@ -5,6 +5,7 @@ import system
 import ./report
 import ./room { Room }
 import ./score
+import ./timeseries
 
 // Simulates a television and its wireless speakers, each on a clock of its own.
 data Options {
@@ -13,10 +14,18 @@ data Options {
 }
 
 type Command =
-  | compare(room: cli.FileOrDash)            // compare all of the room's gains
+  | compare(room: cli.FileOrDash)  // compare all of the room's gains
   | show(room: cli.FileOrDash, gains: Text)  // show how each speaker does with the named gains
+  | trace(room: cli.FileOrDash, gains: Text, TraceOptions)  // print that run as CSV
+
+data TraceOptions {
+  interval: Interval = 100ms,  // the time between rows
+}
+
+type Interval = Duration where it > 0s, "must be above 0"
 
 Options is cli.Cli { command as "COMMAND" }
+TraceOptions is cli.Cli { interval as "--every" }
 
 fn read_room(file: cli.FileOrDash, seed: u64?) -> Room {
   read = room.parse(io.reader_or_stdin(file.path()).read_all())
@@ -34,6 +43,11 @@ fn run(options: Options) {
       plan = read_room(file, options.seed)
       trial = score.trial(plan, plan.gains_named(name))
       io.with_stdout(add => add(report.details(plan, trial)))
+    }
+    :trace(file, name, tracing) => {
+      plan = read_room(file, options.seed)
+      gains = plan.gains_named(name)
+      io.with_stdout(add => timeseries.write(plan, gains, tracing.interval, add))
     }
   }
 }

@@ -67,6 +67,22 @@ test "show prints each speaker, and what became of its samples" with scenarios {
   })
 }
 
+test "trace prints each speaker that has joined, at each interval" with scenarios {
+  with_tool(() => {
+    expect run_command("trace pair.json plain --every 20s").stdout.lines() == [
+      "time_s,picture,speaker,sound,offset_ms,estimate_ms,correction_ppm,buffered_ms",
+      "0,playing,fast,muted,,,0.00,0.000",
+      "20,playing,fast,on,0.100,0.100,-100.00,89.917",
+      "20,playing,slow,muted,,,0.00,0.000",
+      "40,playing,fast,on,0.100,0.100,-100.00,89.917",
+      "40,playing,slow,on,-0.050,-0.050,50.00,90.063",
+    ]
+
+    expect run_command("trace pair.json plain --every 1us").stdout.lines().size == 1 + 6000 + 4000
+    expect run_command("trace pair.json plain --every 0s").exit_code == 2
+  })
+}
+
 test "a bad room exits with 1, and a missing file or a bad command line with 2" with scenarios {
   with_tool(() => {
     expect run_command("compare -", input: pair.replace(`"slow"`, `"fast"`))

@@ -4,6 +4,7 @@ import unicode
 import ./buffer { Buffer }
 import ./room { Room }
 import ./score { Score, Trial }
+import ./units
 
 // One row for each set of gains, and then the best by each measure.
 pub fn comparison(room: Room, trials: [Trial]) -> Text {
@@ -155,7 +156,7 @@ fn seconds(time: Duration?) -> Text {
 }
 
 fn milliseconds(time: Duration?) -> Text {
-  time.map(known => (F64(known.micros()) / 1000.0).to_fixed(3)) else "-"
+  time.map(known => units.in_milliseconds(known)) else "-"
 }
 
 fn ppm(rate: F64?) -> Text { rate.map(known => known.to_fixed(0)) else "-" }

@@ -20,3 +20,5 @@ pub type Name = Text where not it.is_blank(), "can't be blank"
 pub fn duration(seconds: F64) -> Duration {
   Duration.from_float_seconds(seconds) else panic("the ranges above keep every time finite")
 }
+
+pub fn in_milliseconds(time: Duration) -> Text { (F64(time.micros()) / 1000.0).to_fixed(3) }
