@@ -14,9 +14,13 @@ data Options {
 }
 
 type Command =
-  | compare(room: cli.FileOrDash)  // compare all of the room's gains
+  | compare(room: cli.FileOrDash, CompareOptions)  // compare all of the room's gains
   | show(room: cli.FileOrDash, gains: Text)  // show how each speaker does with the named gains
   | trace(room: cli.FileOrDash, gains: Text, TraceOptions)  // print that run as CSV
+
+data CompareOptions {
+  runs: score.Runs = 1,  // pool this many runs, each with the next seed
+}
 
 data TraceOptions {
   interval: Interval = 100ms,  // the time between rows
@@ -25,6 +29,7 @@ data TraceOptions {
 type Interval = Duration where it > 0s, "must be above 0"
 
 Options is cli.Cli { command as "COMMAND" }
+CompareOptions is cli.Cli
 TraceOptions is cli.Cli { interval as "--every" }
 
 fn read_room(file: cli.FileOrDash, seed: u64?) -> Room {
@@ -34,15 +39,16 @@ fn read_room(file: cli.FileOrDash, seed: u64?) -> Room {
 
 fn run(options: Options) {
   match options.command {
-    :compare(file) => {
+    :compare(file, comparing) => {
       plan = read_room(file, options.seed)
-      trials = cores.map(plan.gains, gains => score.trial(plan, gains))
-      io.with_stdout(add => add(report.comparison(plan, trials)))
+      trials = cores.map(plan.gains, gains => score.trial(plan, gains, comparing.runs))
+      io.with_stdout(add => add(report.comparison(plan, comparing.runs, trials)))
     }
     :show(file, name) => {
       plan = read_room(file, options.seed)
-      trial = score.trial(plan, plan.gains_named(name))
-      io.with_stdout(add => add(report.details(plan, trial)))
+      gains = plan.gains_named(name)
+      (scored, buffers) = score.one_run(plan, gains)
+      io.with_stdout(add => add(report.details(plan, gains, scored, buffers)))
     }
     :trace(file, name, tracing) => {
       plan = read_room(file, options.seed)

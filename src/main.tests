@@ -56,6 +56,9 @@ test "compare prints a row for each set of gains" with scenarios {
     expect run_command("compare -", input: pair) == run_command("compare pair.json")
     expect run_command("compare pair.json --seed 9").stdout
       .starts_with("2 speakers for 60 s, seed 9")
+    expect run_command("compare pair.json --runs 3").stdout
+      == comparison.replace("seed 1", "3 runs from seed 1")
+    expect run_command("compare pair.json --runs 0").exit_code == 2
   })
 }
 

@@ -2,12 +2,13 @@
 import printf
 import unicode
 import ./buffer { Buffer }
+import ./controller { Gains }
 import ./room { Room }
-import ./score { Score, Trial }
+import ./score { Runs, Score, Trial }
 import ./units
 
 // One row for each set of gains, and then the best by each measure.
-pub fn comparison(room: Room, trials: [Trial]) -> Text {
+pub fn comparison(room: Room, runs: Runs, trials: [Trial]) -> Text {
   var rows = header([
     ("", "gains"),
     ("time to", "lock s"),
@@ -40,14 +41,13 @@ pub fn comparison(room: Room, trials: [Trial]) -> Text {
     ])
   }
 
-  "{heading(room)}\n\n{aligned(rows)}\n{verdict(trials)}"
+  "{heading(room, runs)}\n\n{aligned(rows)}\n{verdict(trials)}"
 }
 
 // How each speaker did with one set of gains, and what became of its samples.
-pub fn details(room: Room, trial: Trial) -> Text {
-  gains = trial.gains
+pub fn details(room: Room, gains: Gains, score: Score, buffers: [Buffer]) -> Text {
   title = "{printf.replace_control_chars(gains.name)} (kp {gains.kp}, ki {gains.ki})"
-  "{title}: {heading(room)}\n\n{speaker_table(room, trial.score)}\n{ledger(room, trial.buffers)}"
+  "{title}: {heading(room, 1)}\n\n{speaker_table(room, score)}\n{ledger(room, buffers)}"
 }
 
 fn speaker_table(room: Room, score: Score) -> Text {
@@ -106,9 +106,10 @@ fn ledger(room: Room, buffers: [Buffer]) -> Text {
   aligned(rows)
 }
 
-fn heading(room: Room) -> Text {
+fn heading(room: Room, runs: Runs) -> Text {
   speakers = room.speakers.size.with_noun("speaker", "speakers")
-  "{speakers} for {room.duration.float_seconds()} s, seed {room.seed}"
+  seeds = if runs == 1 { "seed" } else { "{runs} runs from seed" }
+  "{speakers} for {room.duration.float_seconds()} s, {seeds} {room.seed}"
 }
 
 // A muted speaker has no offset, so gains could look good just by keeping speakers quiet.

@@ -1,12 +1,11 @@
 import ./clock { Drift }
-import ./controller { Gains }
 import ./room { SpeakerPlan }
 import ./rooms
 import ./score { SpeakerScore }
 
 fn made_up(name: Str, time_to_lock: Duration?, lost_locks: Size = 0) -> Trial {
   score = Score { speakers: [SpeakerScore { time_to_lock, lost_locks }] }
-  Trial { gains: Gains { name, kp: 0.0 }, score, buffers: [] }
+  Trial { gains: Gains { name, kp: 0.0 }, score }
 }
 
 test "gains don't win by leaving a speaker muted, or by losing more locks" {

@@ -21,6 +21,14 @@ fn Errors.add(edit self, error: Duration) {
   @worst = max(@worst else 0s, error.abs())
 }
 
+fn Errors.merge(edit self, other: Errors) {
+  worst = other.worst else return
+  @count += other.count
+  @total += other.total
+  @squares += other.squares
+  @worst = max(@worst else 0s, worst)
+}
+
 pub fn Errors.mean(self) -> Duration? {
   if @count == 0 { none } else { units.duration(@total / F64(@count)) }
 }
@@ -90,6 +98,13 @@ fn Score.add(edit self, frame: Frame, step: Duration) {
   }
 }
 
+// Takes in another run, whose speakers are listed after this one's.
+fn Score.merge(edit self, other: Score) {
+  @speakers.extend(other.speakers)
+  @offset.merge(other.offset)
+  @disagreement.merge(other.disagreement)
+}
+
 // That of the slowest speaker, or none if one never locked.
 pub fn Score.time_to_lock(self) -> Duration? {
   var slowest = 0s
@@ -100,10 +115,24 @@ pub fn Score.time_to_lock(self) -> Duration? {
 pub fn Score.lost_locks(self) -> Int { @speakers.sum(speaker => speaker.lost_locks) }
 
 // How one set of gains did.
-pub data Trial { gains: Gains, score: Score, buffers: List<Buffer> }
+pub data Trial { gains: Gains, score: Score }
 
-pub fn trial(room: Room, gains: Gains) -> Trial {
+pub type Runs = Int where it >= 1, "must be at least 1"
+
+// Also returns each speaker's buffer as it is at the end.
+pub fn one_run(room: Room, gains: Gains) -> (Score, List<Buffer>) {
   var score = Score(room.speakers.size)
   buffers = simulation.run(room, gains, frame => score.add(frame, room.step))
-  Trial { gains, score, buffers }
+  (score, buffers)
+}
+
+// Pools several runs, with the seeds that count up from the room's.
+pub fn trial(room: Room, gains: Gains, runs: Runs = 1) -> Trial {
+  var pooled = Score(0), seeded = copy room
+  for _ in 0..runs {
+    pooled.merge(one_run(seeded, gains).0)
+    seeded.seed = seeded.seed +% 1
+  }
+
+  Trial { gains, score: pooled }
 }

@@ -1,3 +1,6 @@
+import ./network { Conditions }
+import ./room { SpeakerPlan }
+import ./rooms
 import ./speaker { Glitches }
 
 fn heard(offset: Duration) -> Reading {
@@ -62,4 +65,21 @@ test "a mute that never ends still counts, along with what caused it" {
   speaker = score.speakers[0]
   expect (speaker.longest_mute, speaker.least_buffered) == (2s, 0s)
   expect (score.lost_locks(), speaker.empty_buffers, speaker.missing) == (1, 1, 7)
+}
+
+test "pooled runs score as if they were one" {
+  var first = Score(2), second = Score(2)
+  first.show([heard(5ms), muted()])
+  second.show([heard(1ms), heard(-1ms)])
+  first.merge(second)
+  first.merge(Score(0))
+  expect (first.offset.rms(), first.offset.worst, first.disagreement.rms()) == (3ms, 5ms, 2ms)
+  expect first.time_to_lock() is none
+}
+
+test "each run takes the next seed" {
+  plan = SpeakerPlan { ..rooms.perfect(), network: Conditions { jitter: 1ms } }
+  room = Room { ..rooms.with_speakers([plan]), seed: u64.max_value() }
+  alone = [room.seed, 0].map(seed => one_run(Room { ..room, seed }, rooms.firm()).0.speakers[0])
+  expect trial(room, rooms.firm(), 2).score.speakers == alone and alone[0] != alone[1]
 }
