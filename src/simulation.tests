@@ -1,6 +1,11 @@
+import ./controller { Limits }
+import ./filter { Timing }
+import ./gate { LockRule }
 import ./network { Conditions, Period }
 import ./room { TelevisionPlan }
 import ./rooms { firm, perfect }
+import ./stream { Stream }
+import ./units { PositiveMilliseconds }
 
 // The readings of a room's first speaker, from when it joins.
 fn readings(room: Room, gains: Gains) -> List<Reading> {
@@ -88,4 +93,86 @@ test "all gains meet the same luck, and another seed doesn't" {
   expect run(room, Gains { name: "wild", kp: 50.0, ki: 50.0 }, _ => {})[0].delivered == delivered
   expect run(Room { ..room, seed: 2 }, firm(), _ => {})[0].delivered != delivered
   expect readings(room, firm()) == readings(room, firm())
+}
+
+// Checks the rules in NOTES.md from outside, on the readings of a room's only speaker. The speaker
+// times things by its own clock, so each rule allows for that clock's drift and rounding.
+fn check_rules(room: Room, gains: Gains) {
+  drift = room.speakers[0].clock
+  fastest = 1.0 + max(drift.cold_ppm, drift.warm_ppm else drift.cold_ppm) / 1e6
+  step = room.step.float_seconds() * fastest + 2e-6
+  all = readings(room, gains)
+
+  var good_steps = 0
+  for at, now in all {
+    is_good = now.estimate is some(error) and error.abs() <= room.lock.tolerance
+    good_steps = if is_good { good_steps + 1 } else { 0 }
+    expect now.correction_ppm.abs() <= room.limits.max_correction_ppm
+    expect now.is_muted or (at > 0 and now.offset is not none)
+
+    before = all.get(at - 1) else continue
+    change = (now.correction_ppm - before.correction_ppm).abs()
+    expect change <= room.limits.max_slew_ppm_per_s * step + 1e-9
+    if before.is_muted and not now.is_muted {
+      held = F64(good_steps - 1) * room.step.float_seconds() * fastest + 2e-6
+      expect good_steps > 0 and held >= room.lock.hold.float_seconds()
+    }
+  }
+
+  buffer = run(room, gains, _ => {})[0]
+  expect buffer.delivered == buffer.consumed + buffer.dropped() + buffer.buffered
+}
+
+data Trouble { at: u8, length: u8 }
+
+fn Trouble.period(self) -> Period {
+  Period { start: Int(@at) * 40ms, length: Int(@length) * 10ms }
+}
+
+test "the rules hold in a troubled room" (
+  seed: u64,
+  cold: i8,
+  warm: i8,
+  kp: u8,
+  ki: u8,
+  jitter: u8,
+  loss: u8,
+  joins: u8,
+  pauses: List<Trouble>,
+  outages: List<Trouble>,
+) {
+  plan = SpeakerPlan {
+    ..perfect(),
+    joins_at: Int(joins) * 10ms,
+    clock: Drift { cold_ppm: F64(cold) * 3.0, warm_ppm: F64(warm) * 3.0, warm_up: 5s },
+    network: Conditions {
+      jitter: Int(jitter) * 20us,
+      timing_loss_percent: F64(loss) / 4.0,
+      audio_loss_percent: F64(loss) / 20.0,
+      outages: outages.map(outage => outage.period()),
+    },
+  }
+
+  television = TelevisionPlan { pauses: pauses.map(pause => pause.period()) }
+  room = Room { ..rooms.with_speakers([plan]), duration: 15s, seed, television }
+  check_rules(room, Gains { name: "any", kp: F64(kp) / 20.0, ki: F64(ki) / 50.0 })
+}
+
+test "the rules hold for any numbers that a file may give" (
+  step: PositiveMilliseconds,
+  stream: Stream,
+  limits: Limits,
+  lock: LockRule,
+  timing: Timing,
+  television: TelevisionPlan,
+  plan: SpeakerPlan,
+  gains: Gains,
+  seed: u64,
+) {
+  duration = min(step * 200, 8760h)
+  speakers: List<SpeakerPlan> = [plan]
+  check_rules(
+    Room { duration, step, seed, stream, limits, lock, timing, television, speakers, gains: [] },
+    gains,
+  )
 }
