@@ -34,7 +34,12 @@ pub type Buffer {
 
 pub fn Buffer.new(capacity: Size) -> Buffer { Buffer { capacity } }
 
-pub fn Buffer.dropped(self) -> Int { @late + @no_room + @skipped }
+pub fn Buffer.dropped(self) -> Int {
+  claim @delivered == @consumed + result + @buffered
+
+  @late + @no_room + @skipped
+}
+
 pub fn Buffer.holds(self, sample: Int) -> Bool { @spans.any(span => span.has(sample)) }
 
 spec fn Buffer.held_before(self, sample: Int) -> Int {
