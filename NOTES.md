@@ -18,3 +18,25 @@
 5. Nobody hears a skip or a repeat: a speaker jumps only while it's muted, and never backward.
 6. The comparison is fair: every set of gains meets the same clocks, delays and losses, and the
    same file always gives the same report.
+
+## Other rules that a user would notice
+- Joins, pauses and resumptions take effect at the next step. A pause that falls between two steps
+  does nothing.
+- A speaker plays each step from what it had when the step began, so the lead and the lowest buffer
+  level need a step to spare.
+- The program is under way when the run starts, so a speaker's first audio is due one lead later.
+- A speaker has no estimate until it has had four replies. Until then it keeps the newest audio, and
+  what it lets go counts as dropped by a jump.
+- News of a pause travels with the audio, so a speaker plays on until it hears. That isn't counted as
+  an offset, though a trace shows it.
+- A muted speaker that's in place keeps playing silently, under the same limits, and those samples
+  count as consumed. A stopped one keeps its correction.
+- A speaker that's too far behind jumps forward. One that's too far ahead waits for the picture.
+- Lost audio isn't sent again, and isn't counted as delivered, nor is audio still on its way at the
+  end. It leaves a gap, which doesn't mute the speaker unless the buffer is empty too.
+- A packet's late samples are dropped. If the rest doesn't fit, all of the rest is dropped.
+- Only gains that locked every speaker, and lost the fewest locks among those, can be named best,
+  since a muted speaker has no offset. Disagreement and offset are ranked by rms, to the microsecond.
+- Times are kept to the microsecond, and may be up to a year. Drifts and limits may be up to 100,000
+  ppm, gains up to a million, and the sample rate up to 10 MHz.
+- Names have to be distinct, and every speaker has to join before the run ends.
