@@ -75,6 +75,7 @@ pub fn Speaker.step(edit self, now: Duration, inbox: [Message]) -> Glitches {
 
   claim @buffer.delivered == old @buffer.delivered + inbox.sum(message => samples_in(message))
   claim @buffer.cursor >= old @buffer.cursor
+  claim if not @gate.is_muted { @buffer.skipped == old @buffer.skipped }
   claim @estimate.at == now and @gate.history == old @gate.history + [@estimate]
   claim if old @gate.is_muted and not @gate.is_muted {
     gate.has_earned_lock(@gate.history, @gate.rule)
@@ -119,6 +120,7 @@ fn Speaker.adjust(edit self, now: Duration, inbox: [Message]) {
   knew_time = @filter.television_time(now) is not none
   for message in inbox {
     invariant if @is_playing { @buffer.cursor == old @buffer.cursor }
+    invariant if @is_playing { @buffer.skipped == old @buffer.skipped }
 
     match message {
       :timing(exchange) => @filter.add(exchange)
