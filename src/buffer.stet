@@ -42,7 +42,7 @@ pub fn Buffer.dropped(self) -> Int {
 
 pub fn Buffer.holds(self, sample: Int) -> Bool { @spans.any(span => span.has(sample)) }
 
-spec fn Buffer.held_before(self, sample: Int) -> Int {
+pub spec fn Buffer.held_before(self, sample: Int) -> Int {
   @spans.sum(span => max(min(span.end, sample) - span.first, 0))
 }
 

@@ -4,7 +4,7 @@ import ./buffer { Buffer }
 import ./controller { Controller, Gains, Limits }
 import ./filter { Filter, Timing }
 import ./gate { Estimate, Gate, LockRule }
-import ./stream { Message, Packet, Stream, Timeline }
+import ./stream { Message, Packet, Phase, Progress, Stream, Timeline }
 
 pub data Settings {
   stream: Stream,
@@ -31,8 +31,8 @@ pub type Speaker {
   filter: Filter,
   timeline: Timeline? = none,
   pub readonly is_playing: Bool = false,
-  phase: F64 = 0.0,  // how far playback is from the buffer's cursor to the next sample
-  newest: Size = 0,  // the end of the latest audio that has arrived
+  phase: Phase = 0.0,  // beyond the buffer's cursor
+  newest: Size = 0,    // the end of the latest audio that has arrived
   request_interval: Duration,
   next_request: Duration,
 }
@@ -40,6 +40,7 @@ pub type Speaker {
 pub fn Speaker.new(settings: Settings, now: Duration) -> Speaker {
   claim result.gate.is_muted and result.gate.history.size == 0 and result.buffer.delivered == 0
   claim result.gate.rule == settings.lock and result.controller.limits == settings.limits
+  claim result.stream == settings.stream and result.controller.correction_ppm == 0.0
 
   Speaker {
     buffer: Buffer(settings.stream.whole_samples(settings.buffer)),
@@ -69,6 +70,20 @@ spec fn samples_in(message: Message) -> Int {
   if message is :audio(packet) { packet.samples.size() } else { 0 }
 }
 
+// Since `before`, it has played on without a break, at a speed from `low_ppm` to `high_ppm`.
+spec fn Speaker.has_played(self, before: Speaker, low_ppm: F64, high_ppm: F64) -> Bool {
+  before.is_playing
+    and @is_playing
+    and @buffer.cursor >= before.buffer.cursor
+    and before.stream.is_at_speed(
+      before.phase,
+      Progress { samples: @buffer.cursor - before.buffer.cursor, phase: @phase },
+      @estimate.at - before.estimate.at,
+      low_ppm,
+      high_ppm,
+    )
+}
+
 // Plays up to `now` from what was buffered at the last step, and then takes in what has arrived.
 pub fn Speaker.step(edit self, now: Duration, inbox: [Message]) -> Glitches {
   require now >= @estimate.at
@@ -88,6 +103,34 @@ pub fn Speaker.step(edit self, now: Duration, inbox: [Message]) -> Glitches {
     @controller.limits,
   )
   claim @gate.rule == old @gate.rule and @controller.limits == old @controller.limits
+  claim @stream == old @stream
+
+  // A speaker that's heard plays at just the rate that its controller chose.
+  claim if not @gate.is_muted {
+    @has_played(old self, old @controller.correction_ppm, old @controller.correction_ppm)
+  }
+
+  // So nobody hears a skip, a repeat, or a change of pitch beyond the limit.
+  claim if not @gate.is_muted {
+    most = @controller.limits.max_correction_ppm
+    @has_played(old self, -most, most)
+  }
+
+  // It consumes just the samples that were due at that rate, even in a step that ends with a jump.
+  spec due = if old @is_playing {
+    (old @stream).progress(
+      old @phase,
+      now - old @estimate.at,
+      old @controller.correction_ppm,
+    ).samples
+  } else {
+    0
+  }
+
+  claim @buffer.consumed
+    == old @buffer.consumed + (old @buffer).held_before(old @buffer.cursor + due)
+  claim result.missing
+    == if old @gate.is_muted { 0 } else { due - (@buffer.consumed - old @buffer.consumed) }
 
   was_heard = not @gate.is_muted
   timeline = @timeline
@@ -106,19 +149,39 @@ pub fn Speaker.step(edit self, now: Duration, inbox: [Message]) -> Glitches {
 
 // Returns how many samples were missing. Playback goes on without them, so that it keeps its place.
 fn Speaker.play(edit self, elapsed: Duration) -> Size {
-  samples = @phase + @stream.samples(elapsed) * (1.0 + @controller.correction_ppm / 1e6)
-  @phase = samples - samples.floor()
-  @buffer.play(stream.whole(samples))
+  ppm = @controller.correction_ppm
+  progress = @stream.progress(@phase, elapsed, ppm)
+  proof @stream.within_limit(@phase, progress, elapsed, ppm, @controller.limits.max_correction_ppm)
+  @phase = progress.phase
+  @buffer.play(progress.samples)
 }
 
 fn Speaker.adjust(edit self, now: Duration, inbox: [Message]) {
+  require now >= @estimate.at
+
   // Nobody hears a jump.
   claim if not @gate.is_muted {
     @buffer.cursor == old @buffer.cursor and identical(@phase, old @phase)
   }
 
+  claim if not @gate.is_muted {
+    old @is_playing and @is_playing and @buffer.skipped == old @buffer.skipped
+  }
+
+  claim controller.is_gradual(
+    old @controller.correction_ppm,
+    @controller.correction_ppm,
+    now - old @estimate.at,
+    @controller.limits,
+  )
+  claim @buffer.consumed == old @buffer.consumed and @estimate.at == now and @stream == old @stream
+  claim @buffer.delivered == old @buffer.delivered + inbox.sum(message => samples_in(message))
+
   knew_time = @filter.television_time(now) is not none
-  for message in inbox {
+  for at, message in inbox {
+    invariant @buffer.delivered
+      == old @buffer.delivered + inbox[..at].sum(taken => samples_in(taken))
+    invariant if @is_playing { old @is_playing }
     invariant if @is_playing { @buffer.cursor == old @buffer.cursor }
     invariant if @is_playing { @buffer.skipped == old @buffer.skipped }
 

@@ -120,6 +120,19 @@ test "it follows its timestamps even when they're wrong, muting itself for a lar
   expect (bench.speaker.position() - bench.now - bench.clock_jump).abs() <= 1ms
 }
 
+test "while it's heard it plays at the corrected rate, however far out it thinks it is" {
+  var bench = locked_bench(), ahead_us = 0.0, worst = 0s
+  bench.clock_jump = each(3ms, -3ms)
+  for _ in 0..2000 {
+    ahead_us += bench.speaker.controller.correction_ppm * 0.01
+    expect bench.run(10ms) == [] and bench.speaker.is_sounding()
+    expect (F64((bench.speaker.position() - bench.now).micros()) - ahead_us).abs() <= 1.0
+    worst = max(worst, (bench.speaker.estimate.error else 0s).abs())
+  }
+
+  expect worst > 2ms
+}
+
 test "a wild timestamp doesn't strand it in the future" {
   var bench = locked_bench()
   bench.clock_jump = 1h
