@@ -12,6 +12,7 @@ fn heard(offset: Duration) -> Reading {
     correction_ppm: -20.0,
     buffered: 90ms,
     glitches: Glitches {},
+    input: simulation.Input { now: 0s, inbox: [] },
   }
 }
 

@@ -10,6 +10,10 @@ import ./room { Room, SpeakerPlan }
 import ./speaker { Glitches, Settings, Speaker }
 import ./stream { Message, Packet }
 import ./television { Television }
+import ./transit { InFlight, Transit }
+
+// All that a speaker is told in one step: what its own clock shows, and what has arrived.
+pub data Input { now: Duration, inbox: List<Message> }
 
 // One speaker at the end of a step.
 pub data Reading {
@@ -20,17 +24,14 @@ pub data Reading {
   correction_ppm: F64,
   buffered: Duration,
   glitches: Glitches,
+  input: Input,
 }
 
 // The speakers are in the room's order, and each is none until it joins.
 pub data Frame { time: Duration, is_paused: Bool, speakers: List<Reading?> }
 
-type InFlight { arrival: Duration, message: Message }
-
-fn arrives_first(a: InFlight, b: InFlight) -> Bool { a.arrival < b.arrival }
-
 // A speaker, with the parts of the world that it can't see.
-type Station { speaker: Speaker, crystal: Crystal, link: Link, in_flight: Heap<InFlight> }
+type Station { speaker: Speaker, crystal: Crystal, link: Link, transit: Transit }
 
 // Each clock starts at a reading of its own, so that no two agree by accident.
 fn switch_on(drift: Drift, at: Duration, edit rng: random.Rng) -> Crystal {
@@ -52,27 +53,33 @@ fn Station.new(room: Room, plan: SpeakerPlan, gains: Gains, edit rng: random.Rng
     speaker: Speaker(settings, crystal.first_reading),
     crystal,
     link: Link(plan.network, rng.next()),
-    in_flight: Heap(),
+    transit: Transit(),
   }
 }
 
-fn Station.step(edit self, time: Duration, packet: Packet, television: Crystal) -> Glitches {
+fn Station.step(
+  edit self,
+  time: Duration,
+  packet: Packet,
+  television: Crystal,
+) -> (Input, Glitches) {
+  input = @carry(time, packet, television)
+  glitches = @speaker.step(input.now, input.inbox)
+  (input, glitches)
+}
+
+// Sends this step's messages, and collects those that have arrived.
+fn Station.carry(edit self, time: Duration, packet: Packet, television: Crystal) -> Input {
   if @link.send(:audio, time) is some(arrival) {
-    @in_flight.push(InFlight { arrival, message: :audio(packet) }, arrives_first)
+    @transit.add(InFlight { arrival, message: :audio(packet) })
   }
 
   now = @crystal.reading(time)
   if @speaker.asks_for_time(now) and @exchange(time, television) is some(reply) {
-    @in_flight.push(reply, arrives_first)
+    @transit.add(reply)
   }
 
-  var inbox = List<Message>()
-  while @in_flight.peek() is some(next) and next.arrival <= time {
-    inbox.push(next.message)
-    @in_flight.pop(arrives_first)
-  }
-
-  @speaker.step(now, inbox)
+  Input { now, inbox: @transit.take_arrived(time) }
 }
 
 // The television answers at once, and each end stamps a message just as it arrives.
@@ -88,7 +95,13 @@ fn Station.exchange(edit self, time: Duration, television: Crystal) -> InFlight?
   InFlight { arrival, message: :timing(exchange) }
 }
 
-fn Station.reading(self, room: Room, picture: Duration, glitches: Glitches) -> Reading {
+fn Station.reading(
+  self,
+  room: Room,
+  picture: Duration,
+  take input: Input,
+  glitches: Glitches,
+) -> Reading {
   Reading {
     is_muted: @speaker.gate.is_muted,
     is_sounding: @speaker.is_sounding(),
@@ -97,6 +110,7 @@ fn Station.reading(self, room: Room, picture: Duration, glitches: Glitches) -> R
     correction_ppm: @speaker.controller.correction_ppm,
     buffered: room.stream.length(F64(@speaker.buffer.buffered)),
     glitches,
+    input,
   }
 }
 
@@ -120,8 +134,8 @@ pub fn run<E>(room: Room, gains: Gains, observe: fn(Frame) fails E) -> List<Buff
       if time < station.crystal.switched_on {
         speakers.push(none)
       } else {
-        glitches = station.step(time, packet, crystal)
-        speakers.push(station.reading(room, picture, glitches))
+        (input, glitches) = station.step(time, packet, crystal)
+        speakers.push(station.reading(room, picture, input, glitches))
       }
     }
 

@@ -86,6 +86,51 @@ test "a speaker that misses a whole pause finds its place again" {
   expect all[2530].is_sounding
 }
 
+// The true times at which a room's first speaker is handed audio, and replies.
+fn deliveries(room: Room) -> (List<Duration>, List<Duration>) {
+  var audio = List<Duration>(), replies = List<Duration>()
+  _ = run(room, firm(), frame => {
+    reading = frame.speakers[0] else return
+    for message in reading.input.inbox {
+      match message {
+        :audio(_) => audio.push(frame.time)
+        :timing(_) => replies.push(frame.time)
+      }
+    }
+  })
+
+  (audio, replies)
+}
+
+fn linked_by(take network: Conditions, duration: Duration) -> Room {
+  Room { ..rooms.with_speakers([SpeakerPlan { ..perfect(), network }]), duration }
+}
+
+test "a message is handed over in the first step after it arrives, and no sooner" {
+  (delay, first) = each((20ms, 20ms), (20_001us, 30ms), (29_999us, 30ms))
+  (audio, replies) = deliveries(linked_by(Conditions { delay, return_delay: 40ms }, 1s))
+  expect audio == List.filled_by((1s - first) / 10ms, step => first + step * 10ms)
+  expect replies == [0ms, 250ms, 500ms, 750ms].map(asked => asked + 40ms + first)
+}
+
+test "a message that's lost is never handed over" {
+  // The second request is sent at 250 ms, and answered at 270 ms. Its reply is due at 290 ms.
+  start = each(250ms, 270ms, 290ms)
+  network = Conditions { delay: 20ms, outages: [Period { start, length: 1us }] }
+  (audio, replies) = deliveries(linked_by(network, 1s))
+  expect replies == [40ms, 540ms, 790ms]
+  expect audio == List
+    .filled_by(98, step => 20ms + step * 10ms)
+    .filter(at => at != start and at != start + 20ms)
+}
+
+test "an exchange needs both its request and its reply to get through" {
+  network = Conditions { timing_loss_percent: 50.0, audio_loss_percent: 100.0 }
+  room = Room { ..linked_by(network, 100s), timing: Timing { interval: 10ms } }
+  (audio, replies) = deliveries(room)
+  expect audio == [] and 2350 <= replies.size <= 2650
+}
+
 test "all gains meet the same luck, and another seed doesn't" {
   network = Conditions { jitter: 3ms, timing_loss_percent: 20.0, audio_loss_percent: 20.0 }
   room = rooms.with_speakers([SpeakerPlan { ..perfect(), network }])
