@@ -7,3 +7,4 @@ limits src/main.stet
 
   // A speaker learns the time only from what the simulation hands it.
   only src/simulation may use src/clock.Crystal.reading, src/network.Link.send
+  only src/simulation may use src/speaker.Speaker.step

@@ -41,6 +41,20 @@ pub fn Link.new(take conditions: Conditions, seed: u64) -> Link {
 
 // Returns the true time at which a message arrives, or none if it's lost.
 pub fn Link.send(edit self, traffic: Traffic, sent: Duration) -> Duration? {
+  claim identical(@conditions, old @conditions)
+
+  // Nothing gets through an outage.
+  claim if result is some(arrival) {
+    every outage in @conditions.outages { not outage.has(sent) and not outage.has(arrival) }
+  }
+
+  // Nothing is lost without a cause.
+  claim if @conditions.outages.is_empty()
+      and @conditions.audio_loss_percent == 0.0
+      and @conditions.timing_loss_percent == 0.0 {
+    result is not none
+  }
+
   (delay, loss_percent) = match traffic {
     :audio => (@conditions.delay, @conditions.audio_loss_percent)
     :timing_reply => (@conditions.delay, @conditions.timing_loss_percent)
@@ -66,6 +80,22 @@ test "a quiet link takes its delay, which may differ on the way back" {
   expect link.send(:audio, 1s) == 1003ms
   expect link.send(:timing_reply, 1s) == 1003ms
   expect link.send(:timing_request, 1s) == 1005ms
+}
+
+test "jitter never brings a message sooner than the least delay" (
+  conditions: Conditions,
+  seed: u64,
+  sent: Seconds,
+) {
+  var link = Link(conditions, seed)
+  back = conditions.return_delay else conditions.delay
+  for (traffic, least) in [
+    (Traffic.audio, conditions.delay),
+    (Traffic.timing_reply, conditions.delay),
+    (Traffic.timing_request, back),
+  ] {
+    if link.send(traffic, sent) is some(arrival) { expect arrival >= sent + least }
+  }
 }
 
 test "an outage loses what's sent in it, and what would arrive in it" {

@@ -63,6 +63,18 @@ fn Station.step(
   packet: Packet,
   television: Crystal,
 ) -> (Input, Glitches) {
+  // The speaker is told that input and nothing else, and counts every sample in it.
+  claim before Speaker.step(_, now, inbox) {
+    last Station.carry(_, time, packet, television) returned input
+      and now == input.now
+      and inbox == input.inbox
+  }
+
+  claim Station.carry.calls.size == 1 and Speaker.step.calls.size == 1
+  claim last Station.carry returned input and input == result.0
+  claim @speaker.buffer.delivered
+    == old @speaker.buffer.delivered + result.0.inbox.sum(message => speaker.samples_in(message))
+
   input = @carry(time, packet, television)
   glitches = @speaker.step(input.now, input.inbox)
   (input, glitches)
@@ -70,6 +82,33 @@ fn Station.step(
 
 // Sends this step's messages, and collects those that have arrived.
 fn Station.carry(edit self, time: Duration, packet: Packet, television: Crystal) -> Input {
+  // Only what the link let through is on its way, and it's due just when the link said.
+  claim before Transit.add(_, flight) {
+    match flight.message {
+      :audio(sent) => sent == packet
+        and last Link.send(_, :audio, time) returned some(arrival)
+        and flight.arrival == arrival
+      :timing(exchange) => last Link.send(_, :timing_request, time) returned some(answered)
+        and last Link.send(_, :timing_reply, answered) returned some(arrival)
+        and flight.arrival == arrival
+        and exchange.asked == (old @crystal).reading(time)
+        and exchange.answered == television.reading(answered)
+        and exchange.received == (old @crystal).reading(arrival)
+    }
+  }
+
+  // All of that is on its way, once.
+  claim Link.send(_, :audio, time) called
+  claim Transit.add.calls.size
+    == Int(Link.send(_, :audio, _) returned some(_))
+      + Int(Link.send(_, :timing_reply, _) returned some(_))
+
+  // The speaker gets its own clock's reading, and what has arrived by this true time.
+  claim result.now == @crystal.reading(time)
+  claim Transit.take_arrived.calls.size == 1
+    and last Transit.take_arrived(_, time) returned inbox
+    and inbox == result.inbox
+
   if @link.send(:audio, time) is some(arrival) {
     @transit.add(InFlight { arrival, message: :audio(packet) })
   }
@@ -116,6 +155,12 @@ fn Station.reading(
 
 // Passes each step to `observe`, and returns each speaker's buffer as it is at the end.
 pub fn run<E>(room: Room, gains: Gains, observe: fn(Frame) fails E) -> List<Buffer> {
+  // There's no way round the claims on a station's step.
+  claim never uses Speaker.step except [Station.step, observe]
+  claim never uses Station.carry except [Station.step, observe]
+  claim never uses Transit.add except [Station.carry, observe]
+  claim never uses Transit.take_arrived except [Station.carry, observe]
+
   // Nothing that's drawn depends on the gains, so that all of them meet the same luck.
   var rng = random.new(room.seed)
   crystal = switch_on(room.television.clock, 0s, edit rng)

@@ -36,6 +36,10 @@ pub type Speaker {
   request_interval: Duration,
   next_request: Duration,
 }
+  // Only a step changes what's played, so its claims cover a speaker's whole life.
+  claim every pub method except [step] {
+    identical(self, Speaker { ..old self, next_request: @next_request })
+  }
 
 pub fn Speaker.new(settings: Settings, now: Duration) -> Speaker {
   claim result.gate.is_muted and result.gate.history.size == 0 and result.buffer.delivered == 0
@@ -66,7 +70,7 @@ pub fn Speaker.asks_for_time(edit self, now: Duration) -> Bool {
   true
 }
 
-spec fn samples_in(message: Message) -> Int {
+pub spec fn samples_in(message: Message) -> Int {
   if message is :audio(packet) { packet.samples.size() } else { 0 }
 }
 
