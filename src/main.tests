@@ -62,6 +62,21 @@ test "compare prints a row for each set of gains" with scenarios {
   })
 }
 
+test "the same gains get the same row, whatever their name or place in the list" with scenarios {
+  noisy = pair
+    .replace(
+      `"buffer_ms": 200`,
+      `"buffer_ms": 200, "network": { "jitter_ms": 0.1, "audio_loss_percent": 1 }`,
+    )
+    .replace(`"kp": 0 }`, `"kp": 0 }, { "name": "again", "kp": 1 }`)
+
+  with_tool(() => {
+    rows = run_command("compare - --runs 2", input: noisy).stdout.lines()
+    expect rows[4].starts_with("plain") and rows[6] == rows[4].replace("plain", "again")
+    expect run_command("compare - --runs 2 --seed 7", input: noisy).stdout.lines()[4] != rows[4]
+  })
+}
+
 test "show prints each speaker, and what became of its samples" with scenarios {
   with_tool(() => {
     expect run_command("show pair.json plain") == CommandResult { stdout: details }

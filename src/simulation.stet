@@ -1,5 +1,7 @@
 // Steps a room through true time. Only this module knows the truth, which it uses to carry messages
 // and to measure each speaker. It tells a speaker nothing but its own clock and its messages.
+part fairness
+
 import random
 import ./buffer { Buffer }
 import ./clock { Crystal, Drift }

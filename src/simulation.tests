@@ -140,6 +140,35 @@ test "all gains meet the same luck, and another seed doesn't" {
   expect readings(room, firm()) == readings(room, firm())
 }
 
+// What each speaker is told at each step, from when it joins.
+fn inputs(room: Room, gains: Gains) -> List<List<Input>> {
+  var all = List.filled(room.speakers.size, List<Input>())
+  _ = run(room, gains, frame => {
+    for at, joined in frame.speakers {
+      if joined is some(reading) { all[at].push(reading.input) }
+    }
+  })
+
+  all
+}
+
+// Speakers that are all alike, on links with jitter and loss.
+fn noisy_room(speaker_count: Size, seed: u64) -> Room {
+  network = Conditions { jitter: 3ms, timing_loss_percent: 20.0, audio_loss_percent: 20.0 }
+  plan = SpeakerPlan { ..perfect(), clock: Drift { cold_ppm: 60.0 }, network }
+  Room { ..rooms.with_speakers(List.filled(speaker_count, plan)), duration: 10s, seed }
+}
+
+test "whatever the gains, every speaker is told the same things at the same times" (
+  gains: Gains,
+  seed: u64,
+) {
+  television = TelevisionPlan { pauses: [Period { start: 4s, length: 1s }] }
+  var room = Room { ..noisy_room(2, seed), television }
+  room.speakers[1].joins_at = 2s
+  expect inputs(room, gains) == inputs(room, firm())
+}
+
 // Checks the rules in NOTES.md from outside, on the readings of a room's only speaker. The speaker
 // times things by its own clock, so each rule allows for that clock's drift and rounding.
 fn check_rules(room: Room, gains: Gains) {

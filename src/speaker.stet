@@ -33,8 +33,8 @@ pub type Speaker {
   pub readonly is_playing: Bool = false,
   phase: Phase = 0.0,  // beyond the buffer's cursor
   newest: Size = 0,    // the end of the latest audio that has arrived
-  request_interval: Duration,
-  next_request: Duration,
+  pub readonly request_interval: Duration,
+  pub readonly next_request: Duration,
 }
   // Only a step changes what's played, so its claims cover a speaker's whole life.
   claim every pub method except [step] {
