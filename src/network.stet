@@ -118,3 +118,13 @@ test "loss and jitter average what was asked for" {
   expect 7350 <= count <= 7650
   expect (total / count - 6ms).abs() < 150us
 }
+
+test "each kind of traffic has luck of its own, which the others don't use up" {
+  conditions = Conditions { jitter: 1s }
+  var busy = Link(conditions, 7), alone = Traffic.all.map(_ => Link(conditions, 7))
+  for _ in 0..20 {
+    arrivals = Traffic.all.map(traffic => busy.send(traffic, 0s))
+    expect arrivals == Traffic.all.map(traffic => alone[Int(traffic)].send(traffic, 0s))
+    expect Set.of(arrivals).size == 3
+  }
+}

@@ -169,6 +169,50 @@ test "whatever the gains, every speaker is told the same things at the same time
   expect inputs(room, gains) == inputs(room, firm())
 }
 
+// For each of three speakers that are all alike, whether anything arrived at each of 2000 steps.
+fn arrival_patterns(network: Conditions, seed: u64) -> List<List<Bool>> {
+  speakers = List.filled(3, SpeakerPlan { ..perfect(), network })
+  room = Room {
+    ..rooms.with_speakers(speakers),
+    duration: 20s,
+    seed,
+    timing: Timing { interval: 10ms },
+  }
+
+  inputs(room, firm()).map(told => told.map(input => not input.inbox.is_empty()))
+}
+
+test "each speaker's link has luck of its own, in each run that's pooled" {
+  // Under each of these, something arrives in about half of the steps.
+  network = each(
+    Conditions { audio_loss_percent: 50.0, timing_loss_percent: 100.0 },
+    Conditions { audio_loss_percent: 100.0, timing_loss_percent: 29.0 },
+    Conditions { timing_loss_percent: 100.0, jitter: 100ms },
+  )
+
+  // So two links that are independent agree at about half, and two that share their luck at all.
+  patterns = arrival_patterns(network, 1) + arrival_patterns(network, 2)
+  for at, ours in patterns {
+    for theirs in patterns[..at] {
+      agreed = List.filled_by(2000, step => ours[step] == theirs[step]).count(is_same => is_same)
+      expect 900 <= agreed <= 1150
+    }
+  }
+}
+
+test "each speaker's clock starts at a reading of its own" {
+  starts = inputs(noisy_room(4, 1), firm()).map(told => told[0].now)
+  expect Set.of(starts).size == 4
+}
+
+test "changing one speaker, or adding one at the end, leaves the luck of the others alone" {
+  before = inputs(noisy_room(3, 1), firm())
+  var room = noisy_room(4, 1)
+  room.speakers[1] = SpeakerPlan { ..perfect(), joins_at: 3s }
+  after = inputs(room, firm())
+  expect after[0] == before[0] and after[1] != before[1] and after[2] == before[2]
+}
+
 // Checks the rules in NOTES.md from outside, on the readings of a room's only speaker. The speaker
 // times things by its own clock, so each rule allows for that clock's drift and rounding.
 fn check_rules(room: Room, gains: Gains) {
