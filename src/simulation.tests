@@ -239,6 +239,108 @@ fn check_rules(room: Room, gains: Gains) {
 
   buffer = run(room, gains, _ => {})[0]
   expect buffer.delivered == buffer.consumed + buffer.dropped() + buffer.buffered
+  check_replay(room, gains)
+  check_playback(room, gains)
+}
+
+// A speaker that's outside any room, and is told the same things, does just the same. So nothing
+// else about the room reached the one inside it.
+fn check_replay(room: Room, gains: Gains) {
+  var twins: List<Speaker?> = List.filled(room.speakers.size, none)
+  var handed = List.filled(room.speakers.size, 0)
+  buffers = run(room, gains, frame => {
+    for at, joined in frame.speakers {
+      reading = joined else continue
+      input = reading.input
+      if twins[at] is none { twins[at] = Speaker(settings_of(room, at, gains), input.now) }
+      edit twin = twins[at] else panic("it was just made")
+
+      expect twin.step(input.now, input.inbox) == reading.glitches
+      expect (twin.estimate.error, twin.gate.is_muted) == (reading.estimate, reading.is_muted)
+      expect twin.controller.correction_ppm == reading.correction_ppm
+      for message in input.inbox {
+        match message {
+          :audio(packet) => handed[at] += packet.samples.size()
+          :timing(exchange) => expect exchange.received <= input.now
+        }
+      }
+    }
+  })
+
+  expect buffers.map(buffer => Int(buffer.delivered)) == handed
+}
+
+fn settings_of(room: Room, at: Size, gains: Gains) -> Settings {
+  Settings {
+    stream: room.stream,
+    buffer: room.speakers[at].buffer,
+    timing: room.timing,
+    lock: room.lock,
+    limits: room.limits,
+    gains,
+  }
+}
+
+// What a clock counts from one true time to another.
+fn counted(drift: Drift, switched_on: Duration, from: Duration, to: Duration) -> Duration {
+  crystal = Crystal { drift, switched_on, first_reading: 0s }
+  crystal.reading(to) - crystal.reading(from)
+}
+
+// A speaker that's heard truly gains on the picture by just its clock's drift and its correction.
+fn check_playback(room: Room, gains: Gains) {
+  var frames = List<Frame>()
+  _ = run(room, gains, frame => frames.push(frame))
+  for step, frame in frames {
+    previous = frames.get(step - 1) else continue
+    shown = if previous.is_paused {
+      0s
+    } else {
+      counted(room.television.clock, 0s, previous.time, frame.time)
+    }
+
+    for at, plan in room.speakers {
+      now = frame.speakers[at] else continue
+      if now.is_muted { continue }
+
+      before = previous.speakers[at] else panic("it's heard as it joins")
+      (some(from), some(to)) =
+        (before.offset, now.offset) else panic("it's heard while it's stopped")
+      own = counted(plan.clock, plan.joins_at, previous.time, frame.time)
+      played = own + units.duration(own.float_seconds() * before.correction_ppm / 1e6)
+      expect (to - from - (played - shown)).abs() <= 2us
+    }
+  }
+}
+
+test "each of several speakers acts on what it's told alone, and plays at its corrected rate" {
+  television = TelevisionPlan {
+    clock: Drift { cold_ppm: -30.0 },
+    pauses: [Period { start: 20s, length: 1s }],
+  }
+
+  var room = Room {
+    ..noisy_room(3, 1),
+    duration: 40s,
+    television,
+    lock: LockRule { tolerance: 2ms, hold: 1s, resync: 9ms },
+  }
+
+  room.speakers[1].joins_at = 5s
+  room.speakers[2].clock = Drift { cold_ppm: -500.0, warm_ppm: 100.0, warm_up: 20s }
+  room.speakers[2].buffer = 120ms
+  check_replay(room, firm())
+  check_playback(room, firm())
+
+  // They were all heard, so there was something to check.
+  var was_heard = [false; 3]
+  _ = run(room, firm(), frame => {
+    for at, joined in frame.speakers {
+      if joined is some(reading) and reading.is_sounding { was_heard[at] = true }
+    }
+  })
+
+  expect was_heard == [true; 3]
 }
 
 data Trouble { at: u8, length: u8 }
