@@ -136,6 +136,10 @@ pub fn Speaker.step(edit self, now: Duration, inbox: [Message]) -> Glitches {
   claim result.missing
     == if old @gate.is_muted { 0 } else { due - (@buffer.consumed - old @buffer.consumed) }
 
+  // An empty buffer costs the lock, and only a speaker that goes quiet has lost it.
+  claim if result.ran_empty { result.lost_lock }
+  claim if result.lost_lock { not old @gate.is_muted and @gate.is_muted }
+
   was_heard = not @gate.is_muted
   timeline = @timeline
   silent = if @is_playing { @play(now - @estimate.at) } else { 0 }

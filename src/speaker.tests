@@ -79,6 +79,28 @@ test "no packet is refused in the step that it learns the time" {
   expect bench.speaker.is_playing and bench.speaker.buffer.no_room == 0
 }
 
+test "it asks for the time once in each interval, and doesn't make up for those that it missed" {
+  var speaker = Bench().speaker
+  asked = [0ms, 99ms, 100ms, 550ms, 560ms, 599ms, 600ms].filter(now => speaker.asks_for_time(now))
+  expect asked == [0ms, 100ms, 550ms, 600ms]
+}
+
+test "it starts just where the picture is, even between two samples" {
+  var bench = Bench()
+  bench.clock_jump = 400us
+  _ = bench.run(310ms)
+  expect bench.speaker.is_playing and bench.speaker.position() == 310_400us
+}
+
+test "a packet that was overtaken doesn't hold back its start" {
+  var bench = Bench()
+  _ = bench.run(1s, has_timing: false) + bench.run(390ms)
+  exchange = Exchange { asked: bench.now, answered: 1h + bench.now, received: bench.now }
+  stale = Packet { timeline: bench.television.timeline, samples: Span { first: 90, end: 100 } }
+  _ = bench.speaker.step(bench.now, [:timing(exchange), :audio(stale)])
+  expect bench.speaker.is_playing and bench.speaker.position() == bench.now
+}
+
 test "a pause keeps the buffer, and the lock has to be earned again" {
   var bench = locked_bench()
   expect bench.run(5s, is_playing: false) == [] and bench.speaker.gate.is_muted
@@ -104,6 +126,15 @@ test "a lost packet is a gap, and a longer loss empties the buffer" {
   expect bench.run(1s) == [] and bench.speaker.gate.is_muted
   expect bench.run(200ms) == []
   expect bench.speaker.is_sounding() and bench.speaker.position() == bench.now
+}
+
+test "in a gap it makes no sound, though it isn't muted" {
+  var bench = locked_bench()
+  _ = bench.run(10ms, has_audio: false) + bench.run(80ms)
+  for is_sounding in [true, false, true] {
+    expect bench.speaker.is_sounding() == is_sounding and not bench.speaker.gate.is_muted
+    _ = bench.run(10ms)
+  }
 }
 
 test "it mutes itself when the holdover runs out" {
