@@ -60,3 +60,59 @@ test "an exchange from before the latest is ignored" {
   filter.add(exchange(10s, 2ms, 50s))
   expect filter == settled(2ms, 2ms)
 }
+
+// A 2 by 2 matrix, by rows.
+type Matrix = [F64; 4]
+
+fn times(a: Matrix, b: Matrix) -> Matrix {
+  [
+    a[0] * b[0] + a[1] * b[2],
+    a[0] * b[1] + a[1] * b[3],
+    a[2] * b[0] + a[3] * b[2],
+    a[2] * b[1] + a[3] * b[3],
+  ]
+}
+
+// The textbook Kalman filter for a clock whose rate takes a random walk, in seconds. It's given an
+// offset every `dt`, and returns the one that it expects next.
+fn textbook(offsets: [F64], dt: F64, noise: F64, wander: F64) -> F64 {
+  r = noise * noise
+  q = wander * wander
+  var offset = offsets[0], skew = 0.0
+  var p: Matrix = [r, 0.0, 0.0, 200e-6 * 200e-6]
+  for measured in offsets[1..] {
+    offset += skew * dt
+    moved = times(times([1.0, dt, 0.0, 1.0], p), [1.0, 0.0, dt, 1.0])
+    p = [
+      moved[0] + q * dt * dt * dt / 3.0,
+      moved[1] + q * dt * dt / 2.0,
+      moved[2] + q * dt * dt / 2.0,
+      moved[3] + q * dt,
+    ]
+
+    (offset_gain, skew_gain) = (p[0] / (p[0] + r), p[2] / (p[0] + r))
+    surprise = measured - offset
+    offset += offset_gain * surprise
+    skew += skew_gain * surprise
+    p = times([1.0 - offset_gain, 0.0, -skew_gain, 1.0], p)
+  }
+
+  offset + skew * dt
+}
+
+test "on exchanges that take no time, it's the textbook Kalman filter" (offsets_us: [i16; 12]) {
+  (dt, noise, wander_ppm) = each((250ms, 50us, 0.5), (2s, 10us, 20.0), (1s, 2ms, 300.0))
+  var filter = Filter(Timing { noise, wander_ppm })
+  for at, offset in offsets_us {
+    filter.add(Exchange {
+      asked: at * dt,
+      answered: at * dt + Int(offset) * 1us,
+      received: at * dt,
+    })
+  }
+
+  offsets = offsets_us.map(offset => F64(offset) / 1e6)
+  expected = textbook(offsets, dt.float_seconds(), noise.float_seconds(), wander_ppm / 1e6)
+  believed = filter.television_time(12 * dt) else panic("no estimate")
+  expect (believed - 12 * dt - units.duration(expected)).abs() <= 1us
+}

@@ -128,3 +128,13 @@ test "each kind of traffic has luck of its own, which the others don't use up" {
     expect Set.of(arrivals).size == 3
   }
 }
+
+test "every kind of traffic has jitter, with an exponential's long tail" {
+  traffic = each(Traffic.all)
+  var link = Link(Conditions { delay: 0s, jitter: 1s }, 7)
+  delays = List.filled_by(10_000, _ => link.send(traffic, 0s) else panic("it was lost"))
+
+  // A share of 1/e is above the mean, and 1/e^3 is above three times that.
+  expect 3500 <= delays.count(delay => delay > 1s) <= 3850
+  expect 420 <= delays.count(delay => delay > 3s) <= 580
+}
