@@ -62,14 +62,13 @@ test "compare prints a row for each set of gains" with scenarios {
   })
 }
 
-test "the same gains get the same row, whatever their name or place in the list" with scenarios {
-  noisy = pair
-    .replace(
-      `"buffer_ms": 200`,
-      `"buffer_ms": 200, "network": { "jitter_ms": 0.1, "audio_loss_percent": 1 }`,
-    )
-    .replace(`"kp": 0 }`, `"kp": 0 }, { "name": "again", "kp": 1 }`)
+fn noisy_pair() -> Text {
+  network = `"network": { "jitter_ms": 0.1, "audio_loss_percent": 1 }`
+  pair.replace(`"clock"`, network + `, "clock"`)
+}
 
+test "the same gains get the same row, whatever their name or place in the list" with scenarios {
+  noisy = noisy_pair().replace(`"kp": 0 }`, `"kp": 0 }, { "name": "again", "kp": 1 }`)
   with_tool(() => {
     rows = run_command("compare - --runs 2", input: noisy).stdout.lines()
     expect rows[4].starts_with("plain") and rows[6] == rows[4].replace("plain", "again")
@@ -98,6 +97,27 @@ test "trace prints each speaker that has joined, at each interval" with scenario
 
     expect run_command("trace pair.json plain --every 1us").stdout.lines().size == 1 + 6000 + 4000
     expect run_command("trace pair.json plain --every 0s").exit_code == 2
+  })
+}
+
+test "trace shows a gap, a pause, and an offset that the speaker can't see" with scenarios {
+  network = `"network": { "return_delay_ms": 4, "outages": [{ "at_s": 19.85, "for_s": 0.07 }] }`
+  paused = `"television": { "pauses": [{ "at_s": 39, "for_s": 2 }] }, "speakers"`
+  input = pair.replace(`"clock": { "cold_ppm": 100 }`, network).replace(`"speakers"`, paused)
+  with_tool(() => {
+    rows = run_command("trace - plain --every 20s", input).stdout.lines()
+    expect rows[2].starts_with("20,playing,fast,gap,1.000,0.000,")
+    expect rows[4].starts_with("40,paused,fast,muted,,,")
+  })
+}
+
+test "every command takes --seed in place of the room's" with scenarios {
+  command = each("compare -", "show - plain", "trace - plain")
+  seeded = noisy_pair().replace(`"duration_s"`, `"seed": 7, "duration_s"`)
+  with_tool(() => {
+    chosen = run_command("{command} --seed 7", input: noisy_pair())
+    expect chosen == run_command(command, input: seeded)
+    expect chosen != run_command(command, input: noisy_pair())
   })
 }
 
