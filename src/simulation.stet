@@ -41,6 +41,10 @@ fn switch_on(drift: Drift, at: Duration, edit rng: random.Rng) -> Crystal {
 }
 
 fn Station.new(room: Room, plan: SpeakerPlan, gains: Gains, edit rng: random.Rng) -> Station {
+  // The rules that a speaker is proved to keep are the room's.
+  claim result.speaker.gate.rule == room.lock and result.speaker.controller.limits == room.limits
+  claim result.speaker.stream == room.stream and result.speaker.gate.is_muted
+
   crystal = switch_on(plan.clock, plan.joins_at, edit rng)
   settings = Settings {
     stream: room.stream,
@@ -107,6 +111,7 @@ fn Station.carry(edit self, time: Duration, packet: Packet, television: Crystal)
 
   // The speaker gets its own clock's reading, and what has arrived by this true time.
   claim result.now == @crystal.reading(time)
+  claim before Transit.add(_, _) { not Transit.take_arrived called }
   claim Transit.take_arrived.calls.size == 1
     and last Transit.take_arrived(_, time) returned inbox
     and inbox == result.inbox

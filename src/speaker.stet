@@ -27,7 +27,7 @@ pub type Speaker {
   pub readonly controller: Controller,
   pub readonly gate: Gate,
   pub readonly estimate: Estimate,  // as of the last step
-  stream: Stream,
+  pub readonly stream: Stream,
   filter: Filter,
   timeline: Timeline? = none,
   pub readonly is_playing: Bool = false,
