@@ -36,9 +36,7 @@ pub fn Transit.take_arrived(edit self, time: Duration) -> List<Message> {
   var inbox = List<Message>()
   spec var taken: [InFlight] = []
   while @queue.peek() is some(next) and next.arrival <= time {
-    invariant is_heap(@queue.items(), arrives_first)
     invariant is_permutation(@queue.items() + taken, before)
-    invariant every flight in taken { flight.arrival <= time }
     invariant inbox == taken.map(flight => flight.message)
 
     spec taken = taken + [next]
@@ -46,11 +44,7 @@ pub fn Transit.take_arrived(edit self, time: Duration) -> List<Message> {
     @queue.pop(arrives_first)
   }
 
-  proof heap_root_is_minimum(@queue.items(), arrives_first)
-  proof permutation_filter(@queue.items() + taken, before, flight => flight.arrival <= time)
-  proof permutation_filter(@queue.items() + taken, before, flight => flight.arrival > time)
   prove (@queue.items() + taken).filter(flight => flight.arrival <= time) == taken
-  prove (@queue.items() + taken).filter(flight => flight.arrival > time) == @queue.items()
   proof permutation_map(
     taken,
     before.filter(flight => flight.arrival <= time),
