@@ -14,10 +14,12 @@
 3. A speaker stays muted until its own error estimate has stayed within tolerance for the required
    time.
 4. Nobody hears the pitch change: a speaker's rate is never corrected further or faster than the
-   limits allow.
+   limits allow, and it plays at just that rate.
 5. Nobody hears a skip or a repeat: a speaker jumps only while it's muted, and never backward.
 6. The comparison is fair: every set of gains meets the same clocks, delays and losses, and the
    same file always gives the same report.
+7. A speaker gets a message only if it wasn't lost, and then just once, as soon as it has arrived.
+8. Each speaker's link has luck of its own, and so does each kind of traffic on it.
 
 ## Other rules that a user would notice
 - Joins, pauses and resumptions take effect at the next step. A pause that falls between two steps
@@ -32,6 +34,7 @@
 - A muted speaker that's in place keeps playing silently, under the same limits, and those samples
   count as consumed. A stopped one keeps its correction.
 - A speaker that's too far behind jumps forward. One that's too far ahead waits for the picture.
+- Changing one speaker, or adding one at the end of the list, leaves the others' luck as it was.
 - Lost audio isn't sent again, and isn't counted as delivered, nor is audio still on its way at the
   end. It leaves a gap, which doesn't mute the speaker unless the buffer is empty too.
 - A packet's late samples are dropped. If the rest doesn't fit, all of the rest is dropped.

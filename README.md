@@ -90,19 +90,34 @@ its unit, and one that isn't listed here is refused. Those with no default are r
 | | `ki` | 0 | and for `ki` × 1000 ppm more each second |
 
 ## What's proved, and what's tested
-Proved, for every input:
-- Every sample that's handed to a speaker is counted exactly once, as consumed, dropped or buffered.
-  A buffer never holds more than its size, or holds a sample twice, or takes back one that it has
-  passed.
-- A speaker is unmuted only after an unbroken run of its estimates has been within tolerance for the
-  required time, by its own clock.
-- Its correction never passes the limit, or changes faster than allowed, give or take a rounding.
-- It jumps only while it's muted, and never back to a sample that it has passed.
+These are proved of every step of a speaker, for every input, unless the step panics:
+- **Samples.** Every sample that's handed to a speaker is counted exactly once, as consumed, dropped
+  or buffered. A buffer never holds more than its size, or holds a sample twice, or takes back one
+  that it has passed.
+- **Muting.** A speaker is unmuted only after an unbroken run of its estimates has been within the
+  room's tolerance for the required time, by its own clock. That the estimates are good is only
+  tested.
+- **Pitch.** Its correction never passes the room's limit, or changes faster than allowed. While it's
+  unmuted, it moves through the audio at just the corrected rate, and consumes just the samples that
+  it passes. Those rates are by its own clock, give or take a rounding.
+- **Jumps.** It jumps only while it's muted, and never back to a sample that it has passed.
+- **Messages.** A speaker's step is given only its own clock's reading and the messages that its link
+  let through. Each is handed over once, in the first step at or after its arrival, and a reply is
+  stamped by the right clocks at the right moments. Nothing that's sent in an outage, or would arrive
+  in one, gets through, and a link with no outages or loss loses nothing. The order of the messages
+  within a step, the delays and the chance of loss are only tested.
+- **Fairness.** From the same draws and the same packets, a speaker is given the same readings and
+  messages at the same steps, whatever its gains. That a whole run, and `compare`, give all gains the
+  same draws and packets is only tested.
 
-The compiler also checks that only the simulation reads a true clock or sends on a link. A speaker is
-given just its settings, its own clock's reading and the messages that have arrived.
+The television is also proved to send each sample once, with none left out. The compiler checks that
+only the simulation reads a true clock, sends on a link or steps a speaker.
 
-Only tested: that the estimates are good ones, that playback runs at the corrected rate, that the
-timestamps give nothing else away, the clocks and the network, that all gains meet the same luck, and
-the figures in the reports. Some of those tests compare the results with control theory's, and others
-check the rules above from outside, on generated rooms. Overflow is checked at run time.
+The proofs stop at the loop that runs a room. Tests cover that loop from outside, on generated rooms:
+they check the rules above, compare each speaker's true offset with its drift and correction, and
+replay it outside its room, to show that it acted only on what it was given.
+
+Also only tested: that each link and each kind of traffic has luck of its own, that the same file gives
+the same report, the clocks, the filter (against a textbook's), how well the controller steers (against
+control theory), reading a room, and the figures in the reports. test/run.sh checks the report that's
+printed above. Overflow, and that no clock runs backward, are checked at run time.
