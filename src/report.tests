@@ -1,6 +1,7 @@
 import ./buffer { Span }
 import ./clock { Drift }
-import ./network { Conditions }
+import ./gate { LockRule }
+import ./network { Conditions, Period }
 import ./room { SpeakerPlan }
 import ./rooms
 import ./score { SpeakerScore }
@@ -26,6 +27,23 @@ test "an integral gets closer to the picture than kp alone" {
   room = rooms.with_speakers([plan, SpeakerPlan { ..plan, name: "twin" }])
   trials = [rooms.firm(), Gains { name: "plain", kp: 0.2 }].map(gains => score.trial(room, gains))
   expect verdict(trials).lines()[3] == "  closest to the picture: firm"
+}
+
+fn verdict_on(room: Room) -> Text { verdict(room.gains.map(gains => score.trial(room, gains))) }
+
+test "gains don't win by still being muted when an outage costs the others a lock" {
+  network = Conditions { outages: [Period { start: 20s, length: 500ms }] }
+  plan = SpeakerPlan { ..rooms.perfect(), clock: Drift { cold_ppm: 100.0 }, network }
+  room = Room {
+    ..rooms.with_speakers([plan]),
+    duration: 200s,
+    lock: LockRule { tolerance: 250us, hold: 5s, resync: 3ms },
+    gains: [rooms.firm(), Gains { name: "slow", kp: 0.2, ki: 0.004 }],
+  }
+
+  expect room.gains.map(gains => score.trial(room, gains).score.lost_locks()) == [1, 0]
+  expect verdict_on(room).lines()[1..]
+    == ["  quickest to lock:       firm", "  closest to the picture: firm"]
 }
 
 // Unequal delays put each speaker out by just its offset.
