@@ -4,7 +4,7 @@ import ./gate { LockRule }
 import ./network { Conditions, Period }
 import ./room { SpeakerPlan }
 import ./rooms
-import ./score { SpeakerScore }
+import ./score { Second, SpeakerScore }
 
 fn made_up(name: Str, time_to_lock: Duration?, lost_locks: Size = 0) -> Trial {
   score = Score { speakers: [SpeakerScore { time_to_lock, lost_locks }] }
@@ -44,6 +44,35 @@ test "gains don't win by still being muted when an outage costs the others a loc
   expect room.gains.map(gains => score.trial(room, gains).score.lost_locks()) == [1, 0]
   expect verdict_on(room).lines()[1..]
     == ["  quickest to lock:       firm", "  closest to the picture: firm"]
+}
+
+fn playing(name: Str, seconds: [Second], offset: Duration) -> Trial {
+  Trial { gains: Gains { name, kp: 0.0 }, score: score.of_seconds(seconds, offset) }
+}
+
+// The same seconds, muted as well wherever the Bool is true.
+fn quieter(seconds: [(Second, Bool)]) -> List<Second> {
+  seconds.map(((second, is_muted)) => Second { ..second, is_muted: second.is_muted or is_muted })
+}
+
+test "gains that are closer, and are heard whenever their rival is, always beat it" (
+  seconds: List<(Second, Bool)>,
+) {
+  good = playing("good", seconds.map(both => both.0), 1ms)
+  text = verdict([playing("quiet", quieter(seconds), 2ms), good])
+  expect text.contains("closest to the picture: good\n") == seconds.any(both => not both.0.is_muted)
+}
+
+// It's heard for most of the run, and is only muted for want of audio or timestamps.
+fn cut_off(mutes: [Bool]) -> List<Second> {
+  all = List.filled(mutes.size + 1, false) + mutes
+  all.map(is_muted => Second { is_muted, has_estimate: false })
+}
+
+test "locks that are lost with the link don't count against any gains" (mutes: List<(Bool, Bool)>) {
+  near = playing("near", cut_off(mutes.map(both => both.0)), 1ms)
+  far = playing("far", cut_off(mutes.map(both => both.1)), 2ms)
+  expect verdict([near, far]).contains("closest to the picture: near\n")
 }
 
 // Unequal delays put each speaker out by just its offset.

@@ -29,6 +29,24 @@ fn Score.pause(edit self, take speakers: List<Reading?>) {
   @add(Frame { time: 0s, is_paused: true, speakers }, 1s)
 }
 
+// A speaker's second. One that mutes itself with no estimate has lost its audio or its timestamps.
+pub data Second { is_muted: Bool, has_estimate: Bool }
+
+// The score of a room's only speaker, which is out by `offset` whenever it's heard.
+pub fn of_seconds(seconds: [Second], offset: Duration) -> Score {
+  var score = Score(1), was_muted = true
+  for second in seconds {
+    glitches = Glitches { lost_lock: not was_muted }
+    estimate: Duration? = if second.has_estimate { 5ms } else { none }
+    score.show([
+      if second.is_muted { Reading { ..muted(), estimate, glitches } } else { heard(offset) },
+    ])
+    was_muted = second.is_muted
+  }
+
+  score
+}
+
 test "time to lock runs from each speaker's joining, and the room's is the slowest" {
   var score = Score(2)
   score.show([muted(), none])
