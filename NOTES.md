@@ -20,6 +20,7 @@
    same file always gives the same report.
 7. A speaker gets a message only if it wasn't lost, and then just once, as soon as it has arrived.
 8. Each speaker's link has luck of its own, and so does each kind of traffic on it.
+9. No gains are named best just because they kept a speaker muted.
 
 ## Other rules that a user would notice
 - Joins, pauses and resumptions take effect at the next step. A pause that falls between two steps
@@ -38,8 +39,8 @@
 - Lost audio isn't sent again, and isn't counted as delivered, nor is audio still on its way at the
   end. It leaves a gap, which doesn't mute the speaker unless the buffer is empty too.
 - A packet's late samples are dropped. If the rest doesn't fit, all of the rest is dropped.
-- Only gains that locked every speaker, and lost the fewest locks among those, can be named best,
-  since a muted speaker has no offset. Disagreement and offset are ranked by rms, to the microsecond.
+- A lock that's lost to an empty buffer or to old timestamps is the link's doing, so it doesn't count
+  against any gains. Disagreement and offset are ranked by rms, to the microsecond.
 - Times are kept to the microsecond, and may be up to a year. Drifts and limits may be up to 100,000
   ppm, gains up to a million, and the sample rate up to 10 MHz.
 - Names have to be distinct, and every speaker has to join before the run ends.

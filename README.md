@@ -23,7 +23,7 @@ controller corrects its playback rate, within your limits on audible changes.
     twitchy        14.03     1.04         0.160  1.234   0.077  1.000   300      0        0  3660.000
     ringing        14.79     1.04         0.232  1.424   0.110  1.317   300      0        0  3660.000
 
-    Of the gains that locked every speaker, and lost the fewest locks:
+    Of the gains that locked every speaker:
       quickest to lock:       firm
       closest together:       firm
       closest to the picture: firm
@@ -38,6 +38,10 @@ controller corrects its playback rate, within your limits on audible changes.
 | lost locks | how often a speaker muted itself, other than for a pause |
 | empty buffers | how many of those were because it ran out of audio |
 | missing | audio that an unmuted speaker should have played, and didn't have |
+
+A muted speaker has no offset, so gains could look good just by keeping speakers quiet. A set is *left
+out for muting* if its speakers strayed past `resync_ms` and muted themselves more often than with
+another set, which kept them unmuted for at least as long.
 
 With `--runs`, each rms covers all the runs, the last three columns are totals, and the rest are the
 worst of any run. To look into one run:

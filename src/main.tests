@@ -24,7 +24,7 @@ const comparison = """
   plain    10.79     0.00         0.150  0.151   0.085  0.101   101      0        0    0.000
   idle     never     0.00             -      -       -      -     0      0        0    0.000
 
-  Of the gains that locked every speaker, and lost the fewest locks:
+  Of the gains that locked every speaker:
     quickest to lock:       plain
     closest together:       plain
     closest to the picture: plain

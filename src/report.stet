@@ -112,28 +112,40 @@ fn heading(room: Room, runs: Runs) -> Text {
   "{speakers} for {room.duration.float_seconds()} s, {seeds} {room.seed}"
 }
 
+// A muted speaker has no lock to lose, so straying less only counts if it was heard for as long.
+fn is_steadier(rival: Score, score: Score) -> Bool {
+  rival.strays() < score.strays() and rival.unmuted_for() >= score.unmuted_for()
+}
+
 // A muted speaker has no offset, so gains could look good just by keeping speakers quiet.
-fn contenders(trials: [Trial]) -> List<Trial> {
-  locked = trials.filter(trial => trial.score.time_to_lock() is not none)
-  fewest = locked.map(trial => trial.score.lost_locks()).min()
-  locked.filter(trial => trial.score.lost_locks() == fewest)
+fn contenders(locked: [Trial]) -> List<Trial> {
+  locked.filter(trial => not locked.any(rival => is_steadier(rival.score, trial.score)))
 }
 
 fn verdict(trials: [Trial]) -> Text {
-  field = contenders(trials)
-  if field.is_empty() { return "No gains locked every speaker.\n" }
+  locked = trials.filter(trial => trial.score.time_to_lock() is not none)
+  if locked.is_empty() { return "No gains locked every speaker.\n" }
 
-  var text = "Of the gains that locked every speaker, and lost the fewest locks:\n"
+  field = contenders(locked)
+  var text = "Of the gains that locked every speaker:\n"
   text.add(best("quickest to lock:      ", field, score => score.time_to_lock()))
   text.add(best("closest together:      ", field, score => score.disagreement.rms()))
   text.add(best("closest to the picture:", field, score => score.offset.rms()))
-  text
+
+  left_out = locked.filter(trial => not field.any(kept => kept.gains.name == trial.gains.name))
+  text + naming("left out for muting:   ", left_out)
 }
 
 // Names all the trials that tie for the lowest figure. It's empty if none of them has a figure.
 fn best(title: Str, trials: [Trial], measure: fn(Score) -> Duration?) -> Text {
   lowest = trials.filter_map(trial => measure(trial.score)).min() else return ""
-  names = trials.filter(trial => measure(trial.score) == lowest).map(trial => trial.gains.name)
+  naming(title, trials.filter(trial => measure(trial.score) == lowest))
+}
+
+// A line of the verdict, or nothing if there's nobody to name.
+fn naming(title: Str, trials: [Trial]) -> Text {
+  if trials.is_empty() { return "" }
+  names = trials.map(trial => trial.gains.name)
   "  {title} {printf.replace_control_chars(names.join(", "))}\n"
 }
 

@@ -7,13 +7,14 @@ import ./rooms
 import ./score { Second, SpeakerScore }
 
 fn made_up(name: Str, time_to_lock: Duration?, lost_locks: Size = 0) -> Trial {
-  score = Score { speakers: [SpeakerScore { time_to_lock, lost_locks }] }
+  score = Score { speakers: [SpeakerScore { time_to_lock, lost_locks, strays: lost_locks }] }
   Trial { gains: Gains { name, kp: 0.0 }, score }
 }
 
 test "gains don't win by leaving a speaker muted, or by losing more locks" {
   trials = [made_up("silent", none), made_up("flaky", 1s, 2), made_up("steady", 9s, 1)]
-  expect verdict(trials).lines()[1..] == ["  quickest to lock:       steady"]
+  expect verdict(trials).lines()[1..]
+    == ["  quickest to lock:       steady", "  left out for muting:    flaky"]
   expect verdict(trials[..1]) == "No gains locked every speaker.\n"
 }
 
@@ -44,6 +45,25 @@ test "gains don't win by still being muted when an outage costs the others a loc
   expect room.gains.map(gains => score.trial(room, gains).score.lost_locks()) == [1, 0]
   expect verdict_on(room).lines()[1..]
     == ["  quickest to lock:       firm", "  closest to the picture: firm"]
+}
+
+test "gains that let a speaker stray are left out, and not those that lose it to the link" {
+  // Without an integral, "weak" can't hold the drift that comes with warming up.
+  clock = Drift { warm_ppm: 250.0, warm_up: 40s }
+  network = Conditions { outages: [Period { start: 5s, length: 500ms }] }
+  room = Room {
+    ..rooms.with_speakers([SpeakerPlan { ..rooms.perfect(), clock, network }]),
+    gains: [rooms.firm(), Gains { name: "weak", kp: 0.02 }],
+  }
+
+  scores = room.gains.map(gains => score.trial(room, gains).score)
+  expect scores[0].lost_locks() == 1 and scores[0].strays() == 0
+  expect scores[1].strays() == scores[1].lost_locks() - 1
+  expect verdict_on(room).lines()[1..] == [
+    "  quickest to lock:       firm",
+    "  closest to the picture: firm",
+    "  left out for muting:    weak",
+  ]
 }
 
 fn playing(name: Str, seconds: [Second], offset: Duration) -> Trial {

@@ -41,17 +41,23 @@ pub data SpeakerScore {
   time_to_lock: Duration? = none,  // from joining until it's first unmuted
   longest_mute: Duration = 0s,     // after that
   muted_for: Duration = 0s,        // as of the last step
+  unmuted_for: Duration = 0s,      // in all
   offset: Errors = Errors {},
   peak_correction_ppm: F64 = 0.0,
   least_buffered: Duration? = none,
   lost_locks: Size = 0,
+  strays: Size = 0,  // locks that were lost to a large estimate, and not to the link
   empty_buffers: Size = 0,
   missing: Size = 0,
 }
 
 fn SpeakerScore.add(edit self, reading: Reading, step: Duration) {
   @missing += reading.glitches.missing
-  if reading.glitches.lost_lock { @lost_locks += 1 }
+  if reading.glitches.lost_lock {
+    @lost_locks += 1
+    if reading.estimate is not none { @strays += 1 }
+  }
+
   if reading.glitches.ran_empty {
     @empty_buffers += 1
     @least_buffered = 0s
@@ -65,6 +71,7 @@ fn SpeakerScore.add(edit self, reading: Reading, step: Duration) {
 
   if @time_to_lock is none { @time_to_lock = @muted_for }
   @muted_for = 0s
+  @unmuted_for += step
   @peak_correction_ppm = max(@peak_correction_ppm, reading.correction_ppm.abs())
   @least_buffered = min(@least_buffered else reading.buffered, reading.buffered)
   if heard_offset(reading) is some(offset) { @offset.add(offset) }
@@ -113,6 +120,14 @@ pub fn Score.time_to_lock(self) -> Duration? {
 }
 
 pub fn Score.lost_locks(self) -> Int { @speakers.sum(speaker => speaker.lost_locks) }
+
+pub fn Score.strays(self) -> Int { @speakers.sum(speaker => speaker.strays) }
+
+pub fn Score.unmuted_for(self) -> Duration {
+  var total = 0s
+  for speaker in @speakers { total += speaker.unmuted_for }
+  total
+}
 
 // How one set of gains did.
 pub data Trial { gains: Gains, score: Score }
