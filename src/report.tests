@@ -2,7 +2,7 @@ import ./buffer { Span }
 import ./clock { Drift }
 import ./gate { LockRule }
 import ./network { Conditions, Period }
-import ./room { SpeakerPlan }
+import ./room { SpeakerPlan, TelevisionPlan }
 import ./rooms
 import ./score { Second, SpeakerScore }
 
@@ -61,6 +61,32 @@ test "gains that let a speaker stray are left out, and not those that lose it to
   expect scores[1].strays() == scores[1].lost_locks() - 1
   expect verdict_on(room).lines()[1..] == [
     "  quickest to lock:       firm",
+    "  closest to the picture: firm",
+    "  left out for muting:    weak",
+  ]
+}
+
+test "gains don't win by leaving the speakers muted for good after a pause" {
+  // "weak" locks while the speakers are cold, and can't once they've warmed up.
+  speakers = [90.0, -90.0].map(warm_ppm => {
+    SpeakerPlan {
+      ..rooms.perfect(),
+      clock: Drift { warm_ppm },
+      network: Conditions { jitter: 2ms },
+    }
+  })
+
+  room = Room {
+    ..rooms.with_speakers(speakers),
+    duration: 600s,
+    lock: LockRule { tolerance: 250us, hold: 10s, resync: 3ms },
+    television: TelevisionPlan { pauses: [Period { start: 30s, length: 200s }] },
+    gains: [rooms.firm(), Gains { name: "weak", kp: 0.1 }],
+  }
+
+  expect verdict_on(room).lines()[1..] == [
+    "  quickest to lock:       firm",
+    "  closest together:       firm",
     "  closest to the picture: firm",
     "  left out for muting:    weak",
   ]
