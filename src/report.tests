@@ -121,6 +121,23 @@ test "locks that are lost with the link don't count against any gains" (mutes: L
   expect verdict([near, far]).contains("closest to the picture: near\n")
 }
 
+test "the closer gains win, unless they kept a speaker unmuted for under half as long as a rival" (
+  first_run: List<(Bool, Bool)>,
+  second_run: List<(Bool, Bool)>,
+) {
+  place = each(0..3)
+  ours = [first_run, second_run].map(run => run.map(both => both.0))
+  theirs = [first_run, second_run].map(run => run.map(both => both.1))
+  text = verdict([
+    Trial { gains: Gains { name: "near", kp: 0.0 }, score: score.of_runs(ours, place, 1ms) },
+    Trial { gains: Gains { name: "far", kp: 0.0 }, score: score.of_runs(theirs, place, 2ms) },
+  ])
+
+  heard = [ours, theirs].map(runs => runs.sum(mutes => 1 + mutes.count(is_muted => not is_muted)))
+  winner = if 2 * heard[0] >= heard[1] { "near" } else { "far" }
+  expect text.contains("closest to the picture: {winner}\n")
+}
+
 // Unequal delays put each speaker out by just its offset.
 fn with_offsets(name: Str, offsets: [Duration]) -> Trial {
   speakers = offsets.map(offset => {

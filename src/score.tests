@@ -47,6 +47,24 @@ pub fn of_seconds(seconds: [Second], offset: Duration) -> Score {
   score
 }
 
+// Pools runs of three speakers, which are all heard in the first second. After that, the one at
+// `place` is muted wherever its run says.
+pub fn of_runs(runs: [List<Bool>], place: Size, offset: Duration) -> Score {
+  var pooled = Score(0)
+  for mutes in runs {
+    var score = Score(3)
+    for is_muted in [false] + mutes {
+      var speakers: List<Reading?> = List.filled(3, heard(offset))
+      if is_muted { speakers[place] = muted() }
+      score.show(speakers)
+    }
+
+    pooled.merge(score)
+  }
+
+  pooled
+}
+
 test "time to lock runs from each speaker's joining, and the room's is the slowest" {
   var score = Score(2)
   score.show([muted(), none])
