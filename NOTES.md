@@ -7,6 +7,9 @@
   a short silence.
 - It doesn't say what a limit on speed changes is measured against. Here it limits the correction
   that a speaker applies to its own clock, which is all that the speaker can know.
+- It doesn't say how silence weighs against accuracy. Here gains can't be named best if they kept a
+  speaker unmuted for less than half as long as other gains did. So a set that's silent for 40% of a
+  film can still win, and only its time to lock or longest mute shows that. Is half too lenient?
 
 ## Rules that must always hold
 1. Every sample delivered to a speaker is counted exactly once, as consumed, dropped or buffered.
@@ -20,7 +23,8 @@
    same file always gives the same report.
 7. A speaker gets a message only if it wasn't lost, and then just once, as soon as it has arrived.
 8. Each speaker's link has luck of its own, and so does each kind of traffic on it.
-9. No gains are named best just because they kept a speaker muted.
+9. Gains aren't named best for having been muted while others lost a lock, or for having kept a
+   speaker silent for most of the time that others played.
 
 ## Other rules that a user would notice
 - Joins, pauses and resumptions take effect at the next step. A pause that falls between two steps

@@ -40,8 +40,10 @@ controller corrects its playback rate, within your limits on audible changes.
 | missing | audio that an unmuted speaker should have played, and didn't have |
 
 A muted speaker has no offset, so gains could look good just by keeping speakers quiet. A set is *left
-out for muting* if its speakers strayed past `resync_ms` and muted themselves more often than with
-another set, which kept them unmuted for at least as long.
+out for muting* if either of these holds:
+- It kept some speaker unmuted for less than half as long as another set did.
+- Its speakers strayed past `resync_ms` and muted themselves more often than with a remaining set,
+  which kept them unmuted for at least as long.
 
 With `--runs`, each rms covers all the runs, the last three columns are totals, and the rest are the
 worst of any run. To look into one run:

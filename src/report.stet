@@ -112,14 +112,25 @@ fn heading(room: Room, runs: Runs) -> Text {
   "{speakers} for {room.duration.float_seconds()} s, {seeds} {room.seed}"
 }
 
+// The rival kept some speaker unmuted for more than twice as long.
+fn is_heard_far_more(rival: Score, score: Score) -> Bool {
+  for at, time in rival.unmuted_for {
+    if time > 2 * score.unmuted_for[at] { return true }
+  }
+
+  false
+}
+
 // A muted speaker has no lock to lose, so straying less only counts if it was heard for as long.
 fn is_steadier(rival: Score, score: Score) -> Bool {
-  rival.strays() < score.strays() and rival.unmuted_for() >= score.unmuted_for()
+  rival.strays() < score.strays() and rival.total_unmuted() >= score.total_unmuted()
 }
 
 // A muted speaker has no offset, so gains could look good just by keeping speakers quiet.
 fn contenders(locked: [Trial]) -> List<Trial> {
-  locked.filter(trial => not locked.any(rival => is_steadier(rival.score, trial.score)))
+  heard =
+    locked.filter(trial => not locked.any(rival => is_heard_far_more(rival.score, trial.score)))
+  heard.filter(trial => not heard.any(rival => is_steadier(rival.score, trial.score)))
 }
 
 fn verdict(trials: [Trial]) -> Text {

@@ -41,7 +41,6 @@ pub data SpeakerScore {
   time_to_lock: Duration? = none,  // from joining until it's first unmuted
   longest_mute: Duration = 0s,     // after that
   muted_for: Duration = 0s,        // as of the last step
-  unmuted_for: Duration = 0s,      // in all
   offset: Errors = Errors {},
   peak_correction_ppm: F64 = 0.0,
   least_buffered: Duration? = none,
@@ -71,7 +70,6 @@ fn SpeakerScore.add(edit self, reading: Reading, step: Duration) {
 
   if @time_to_lock is none { @time_to_lock = @muted_for }
   @muted_for = 0s
-  @unmuted_for += step
   @peak_correction_ppm = max(@peak_correction_ppm, reading.correction_ppm.abs())
   @least_buffered = min(@least_buffered else reading.buffered, reading.buffered)
   if heard_offset(reading) is some(offset) { @offset.add(offset) }
@@ -85,17 +83,23 @@ pub data Score {
   speakers: List<SpeakerScore>,
   offset: Errors = Errors {},        // of every speaker that's heard
   disagreement: Errors = Errors {},  // between the earliest and the latest, when several are heard
+  unmuted_for: List<Duration> = [],  // for each of the room's speakers, over all the runs
 }
 
 fn Score.new(speaker_count: Size) -> Score {
-  Score { speakers: List.filled(speaker_count, SpeakerScore {}) }
+  Score {
+    speakers: List.filled(speaker_count, SpeakerScore {}),
+    unmuted_for: List.filled(speaker_count, 0s),
+  }
 }
 
 fn Score.add(edit self, frame: Frame, step: Duration) {
   if frame.is_paused { return }
 
   for at, joined in frame.speakers {
-    if joined is some(reading) { @speakers[at].add(reading, step) }
+    reading = joined else continue
+    @speakers[at].add(reading, step)
+    if not reading.is_muted { @unmuted_for[at] += step }
   }
 
   heard = frame.speakers.filter_map(joined => heard_offset(try joined))
@@ -110,6 +114,8 @@ fn Score.merge(edit self, other: Score) {
   @speakers.extend(other.speakers)
   @offset.merge(other.offset)
   @disagreement.merge(other.disagreement)
+  @unmuted_for.grow_to(other.unmuted_for.size, 0s)
+  for at, time in other.unmuted_for { @unmuted_for[at] += time }
 }
 
 // That of the slowest speaker, or none if one never locked.
@@ -123,9 +129,9 @@ pub fn Score.lost_locks(self) -> Int { @speakers.sum(speaker => speaker.lost_loc
 
 pub fn Score.strays(self) -> Int { @speakers.sum(speaker => speaker.strays) }
 
-pub fn Score.unmuted_for(self) -> Duration {
+pub fn Score.total_unmuted(self) -> Duration {
   var total = 0s
-  for speaker in @speakers { total += speaker.unmuted_for }
+  for time in @unmuted_for { total += time }
   total
 }
 
