@@ -1,5 +1,5 @@
-import ./network { Conditions }
-import ./room { SpeakerPlan }
+import ./network { Conditions, Period }
+import ./room { SpeakerPlan, TelevisionPlan }
 import ./rooms
 import ./speaker { Glitches }
 
@@ -102,6 +102,25 @@ test "a mute that never ends still counts, along with what caused it" {
   speaker = score.speakers[0]
   expect (speaker.longest_mute, speaker.least_buffered) == (2s, 0s)
   expect (score.lost_locks(), speaker.empty_buffers, speaker.missing) == (1, 1, 7)
+}
+
+fn with_pause(take network: Conditions, pause: Period) -> Room {
+  Room {
+    ..rooms.with_speakers([SpeakerPlan { ..rooms.perfect(), network }]),
+    duration: 5s,
+    television: TelevisionPlan { pauses: [pause] },
+  }
+}
+
+// The samples that the first speaker missed, its lost locks and its empty buffers.
+fn glitches_in(room: Room) -> (Size, Size, Size) {
+  speaker = one_run(room, rooms.firm()).0.speakers[0]
+  (speaker.missing, speaker.lost_locks, speaker.empty_buffers)
+}
+
+test "a buffer that runs empty in the last step before a pause is counted" {
+  network = Conditions { outages: [Period { start: 2900ms, length: 500ms }] }
+  expect glitches_in(with_pause(network, Period { start: 3s, length: 1s })) == (480, 1, 1)
 }
 
 test "pooled runs score as if they were one" {
