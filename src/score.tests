@@ -123,6 +123,21 @@ test "a buffer that runs empty in the last step before a pause is counted" {
   expect glitches_in(with_pause(network, Period { start: 3s, length: 1s })) == (480, 1, 1)
 }
 
+// The link fails for a while, near the time at which the audio for 3 s is sent.
+fn troubled(at: u8, length: u8) -> Conditions {
+  Conditions {
+    outages: [Period { start: 2850ms + Int(at % 16) * 10ms, length: Int(length) * 1ms }],
+  }
+}
+
+test "a pause hides no glitch from before it, and adds none from within it" (at: u8, length: u8) {
+  // However long the pause is, the glitches are those of a run that ends just as it begins.
+  pause = Period { start: 3s, length: each(10ms, 20ms, 50ms, 1s) }
+  paused = Room { ..with_pause(troubled(at, length), pause), duration: 3010ms + pause.length }
+  ended = Room { ..paused, television: TelevisionPlan {}, duration: 3010ms }
+  expect glitches_in(paused) == glitches_in(ended)
+}
+
 test "pooled runs score as if they were one" {
   var first = Score(2), second = Score(2)
   first.show([heard(5ms), muted()])
