@@ -50,7 +50,8 @@ pub data SpeakerScore {
   missing: Size = 0,
 }
 
-fn SpeakerScore.add(edit self, reading: Reading, step: Duration) {
+// Counts what went wrong in the step that led up to a reading.
+fn SpeakerScore.add_glitches(edit self, reading: Reading) {
   @missing += reading.glitches.missing
   if reading.glitches.lost_lock {
     @lost_locks += 1
@@ -61,7 +62,10 @@ fn SpeakerScore.add(edit self, reading: Reading, step: Duration) {
     @empty_buffers += 1
     @least_buffered = 0s
   }
+}
 
+// Measures the step that begins with a reading.
+fn SpeakerScore.add(edit self, reading: Reading, step: Duration) {
   if reading.is_muted {
     @muted_for += step
     if @time_to_lock is not none { @longest_mute = max(@longest_mute, @muted_for) }
@@ -84,6 +88,7 @@ pub data Score {
   offset: Errors = Errors {},        // of every speaker that's heard
   disagreement: Errors = Errors {},  // between the earliest and the latest, when several are heard
   unmuted_for: List<Duration> = [],  // for each of the room's speakers, over all the runs
+  was_paused: Bool = false,          // as of the last frame
 }
 
 fn Score.new(speaker_count: Size) -> Score {
@@ -94,6 +99,13 @@ fn Score.new(speaker_count: Size) -> Score {
 }
 
 fn Score.add(edit self, frame: Frame, step: Duration) {
+  if not @was_paused {
+    for at, joined in frame.speakers {
+      if joined is some(reading) { @speakers[at].add_glitches(reading) }
+    }
+  }
+
+  @was_paused = frame.is_paused
   if frame.is_paused { return }
 
   for at, joined in frame.speakers {
