@@ -1,19 +1,10 @@
 // The wireless link between the television and one speaker, which delays and loses messages.
 import json { Json }
 import random
+import ./schedule { Period, Schedule }
 import ./units { Milliseconds, Seconds }
 
 pub type Percent = F64 where 0.0 <= it <= 100.0, "must be from 0 to 100"
-
-// A stretch of true time.
-pub data Period { start: Seconds, length: Seconds }
-
-pub Period is Json {
-  start as "at_s"
-  length as "for_s"
-}
-
-pub fn Period.has(self, time: Duration) -> Bool { @start <= time < @start + @length }
 
 pub data Conditions {
   delay: Milliseconds = 2ms,           // the least that a message takes to reach the speaker
@@ -33,10 +24,14 @@ pub Conditions is Json {
 pub type Traffic = audio | timing_request | timing_reply
 
 // Each kind of traffic has its own generator, so changing one leaves the luck of the others alone.
-pub type Link { conditions: Conditions, luck: List<random.Rng> }
+pub type Link { conditions: Conditions, outages: Schedule, luck: List<random.Rng> }
+  claim every time: Duration {
+    @outages.has(time) == @conditions.outages.any(outage => outage.has(time))
+  }
 
 pub fn Link.new(take conditions: Conditions, seed: u64) -> Link {
-  Link { conditions, luck: Traffic.all.map(traffic => random.stream(seed, Int(traffic))) }
+  outages = Schedule(conditions.outages)
+  Link { conditions, outages, luck: Traffic.all.map(traffic => random.stream(seed, Int(traffic))) }
 }
 
 // Returns the true time at which a message arrives, or none if it's lost.
@@ -68,10 +63,7 @@ pub fn Link.send(edit self, traffic: Traffic, sent: Duration) -> Duration? {
   jitter = -@conditions.jitter.float_seconds() * (1.0 - luck.float()).ln()
   arrival = sent + delay + units.duration(jitter)
 
-  if is_lost or @conditions.outages.any(outage => outage.has(sent) or outage.has(arrival)) {
-    return none
-  }
-
+  if is_lost or @outages.has(sent) or @outages.has(arrival) { return none }
   arrival
 }
 

@@ -1,9 +1,10 @@
 import ./buffer { Span }
 import ./clock { Drift }
 import ./gate { LockRule }
-import ./network { Conditions, Period }
+import ./network { Conditions }
 import ./room { SpeakerPlan, TelevisionPlan }
 import ./rooms
+import ./schedule { Period }
 import ./score { Second, SpeakerScore }
 
 fn made_up(name: Str, time_to_lock: Duration?, lost_locks: Size = 0) -> Trial {

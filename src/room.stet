@@ -4,7 +4,8 @@ import ./clock { Drift }
 import ./controller { Gains, Limits }
 import ./filter { Timing }
 import ./gate { LockRule }
-import ./network { Conditions, Period }
+import ./network { Conditions }
+import ./schedule { Period }
 import ./stream { Stream }
 import ./units { Name, PositiveMilliseconds, PositiveSeconds, Seconds }
 

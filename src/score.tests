@@ -1,6 +1,7 @@
-import ./network { Conditions, Period }
+import ./network { Conditions }
 import ./room { SpeakerPlan, TelevisionPlan }
 import ./rooms
+import ./schedule { Period }
 import ./speaker { Glitches }
 
 fn heard(offset: Duration) -> Reading {

@@ -9,6 +9,7 @@ import ./controller { Gains }
 import ./filter { Exchange }
 import ./network { Link }
 import ./room { Room, SpeakerPlan }
+import ./schedule { Schedule }
 import ./speaker { Glitches, Settings, Speaker }
 import ./stream { Message, Packet }
 import ./television { Television }
@@ -174,9 +175,10 @@ pub fn run<E>(room: Room, gains: Gains, observe: fn(Frame) fails E) -> List<Buff
   var stations = room.speakers.map(plan => Station.new(room, plan, gains, edit rng))
   var television = Television(room.stream, crystal.first_reading)
 
+  pauses = Schedule(room.television.pauses)
   var time = 0s
   while time < room.duration {
-    is_paused = room.television.pauses.any(pause => pause.has(time))
+    is_paused = pauses.has(time)
     now = crystal.reading(time)
     packet = television.step(now, not is_paused)
     picture = television.timeline.position_at(now)

@@ -1,9 +1,10 @@
 import ./controller { Limits }
 import ./filter { Timing }
 import ./gate { LockRule }
-import ./network { Conditions, Period }
+import ./network { Conditions }
 import ./room { TelevisionPlan }
 import ./rooms { firm, perfect }
+import ./schedule { Period }
 import ./stream { Stream }
 import ./units { PositiveMilliseconds }
 
