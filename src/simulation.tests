@@ -87,6 +87,23 @@ test "a speaker that misses a whole pause finds its place again" {
   expect all[2530].is_sounding
 }
 
+test "a speaker hears of a resumption, even if the television's clock hasn't moved since the pause" {
+  // At one of these times, a clock that's a tenth slow shows the same microsecond twice.
+  pause = Period { start: 5ms + each(0..10) * 1us, length: 1us }
+  clock = Drift { cold_ppm: -100_000.0 }
+  room = Room {
+    ..rooms.with_speakers([SpeakerPlan { ..perfect(), clock, network: Conditions { delay: 0s } }]),
+    duration: 6ms,
+    step: 1us,
+    stream: Stream { lead: 1ms },
+    lock: LockRule { tolerance: 250us, hold: 0s, resync: 3ms },
+    timing: Timing { interval: 100us },
+    television: TelevisionPlan { clock, pauses: [pause] },
+  }
+
+  expect last_reading(room, firm()).is_sounding
+}
+
 // The true times at which a room's first speaker is handed audio, and replies.
 fn deliveries(room: Room) -> (List<Duration>, List<Duration>) {
   var audio = List<Duration>(), replies = List<Duration>()
