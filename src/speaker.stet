@@ -214,7 +214,7 @@ fn Speaker.adjust(edit self, now: Duration, inbox: [Message]) {
 }
 
 fn Speaker.receive(edit self, packet: Packet, knew_time: Bool) {
-  if @timeline is not some(known) or packet.timeline.since > known.since {
+  if @timeline is not some(known) or packet.timeline.is_newer_than(known) {
     @timeline = packet.timeline
     @is_playing = false
   }

@@ -18,6 +18,10 @@ pub fn Television.step(edit self, now: Duration, is_playing: Bool) -> Packet {
   // No sample is sent twice, or left out.
   claim result.samples.first == old @sent and result.samples.end == @sent
 
+  // No speaker takes a pause or a resumption for old news.
+  claim result.timeline == @timeline and @timeline.is_playing == is_playing
+  claim @timeline == old @timeline or @timeline.is_newer_than(old @timeline)
+
   position = @timeline.position_at(now)
   if is_playing != @timeline.is_playing {
     @timeline = Timeline { since: now, position, is_playing }
