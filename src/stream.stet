@@ -84,9 +84,14 @@ pub proof fn Stream.within_limit(
 }
 
 // The picture was at `position` in the program when the television's clock showed `since`.
-pub data Timeline { since: Duration, position: Duration, is_playing: Bool }
+pub data Timeline {
+  since: Duration,
+  position: Duration,
+  is_playing: Bool,
+  changes: Size,  // pauses and resumptions so far, two of which may have the same `since`
+}
 
-pub fn Timeline.is_newer_than(self, other: Timeline) -> Bool { @since > other.since }
+pub fn Timeline.is_newer_than(self, other: Timeline) -> Bool { @changes > other.changes }
 
 pub fn Timeline.position_at(self, television_time: Duration) -> Duration {
   if @is_playing { @position + (television_time - @since) } else { @position }

@@ -8,7 +8,7 @@ pub type Television { stream: Stream, pub readonly timeline: Timeline, pub reado
 pub fn Television.new(stream: Stream, now: Duration) -> Television {
   Television {
     stream,
-    timeline: Timeline { since: now, position: 0s, is_playing: true },
+    timeline: Timeline { since: now, position: 0s, is_playing: true, changes: 0 },
     sent: stream.whole_samples(stream.lead),
   }
 }
@@ -24,7 +24,7 @@ pub fn Television.step(edit self, now: Duration, is_playing: Bool) -> Packet {
 
   position = @timeline.position_at(now)
   if is_playing != @timeline.is_playing {
-    @timeline = Timeline { since: now, position, is_playing }
+    @timeline = Timeline { since: now, position, is_playing, changes: @timeline.changes + 1 }
   }
 
   samples = Span { first: @sent, end: @stream.whole_samples(position + @stream.lead) }
@@ -43,5 +43,5 @@ test "audio keeps its lead over the picture, and both stop for a pause" {
   expect television.step(3h, true).samples.size() == 0
   resumed = television.step(3h + 10ms, true)
   expect resumed.samples == Span { first: 120, end: 130 }
-  expect resumed.timeline == Timeline { since: 3h, position: 20ms, is_playing: true }
+  expect resumed.timeline == Timeline { since: 3h, position: 20ms, is_playing: true, changes: 2 }
 }
