@@ -24,7 +24,7 @@ pub Conditions is Json {
 pub type Traffic = audio | timing_request | timing_reply
 
 // Each kind of traffic has its own generator, so changing one leaves the luck of the others alone.
-pub type Link { conditions: Conditions, outages: Schedule, luck: List<random.Rng> }
+pub type Link { pub readonly conditions: Conditions, outages: Schedule, luck: List<random.Rng> }
   claim every time: Duration {
     @outages.has(time) == @conditions.outages.any(outage => outage.has(time))
   }

@@ -46,6 +46,11 @@ fn Station.new(room: Room, plan: SpeakerPlan, gains: Gains, edit rng: random.Rng
   claim result.speaker.gate.rule == room.lock and result.speaker.controller.limits == room.limits
   claim result.speaker.stream == room.stream and result.speaker.gate.is_muted
 
+  // Its buffer, clock and link are the ones that the room describes.
+  claim result.speaker.buffer.capacity == room.stream.whole_samples(plan.buffer)
+  claim identical(result.crystal.drift, plan.clock) and result.crystal.switched_on == plan.joins_at
+  claim identical(result.link.conditions, plan.network)
+
   crystal = switch_on(plan.clock, plan.joins_at, edit rng)
   settings = Settings {
     stream: room.stream,
@@ -81,6 +86,7 @@ fn Station.step(
   claim last Station.carry returned input and input == result.0
   claim @speaker.buffer.delivered
     == old @speaker.buffer.delivered + result.0.inbox.sum(message => speaker.samples_in(message))
+  claim identical(@crystal, old @crystal) and identical(@link.conditions, old @link.conditions)
 
   input = @carry(time, packet, television)
   glitches = @speaker.step(input.now, input.inbox)

@@ -45,6 +45,7 @@ pub fn Speaker.new(settings: Settings, now: Duration) -> Speaker {
   claim result.gate.is_muted and result.gate.history.size == 0 and result.buffer.delivered == 0
   claim result.gate.rule == settings.lock and result.controller.limits == settings.limits
   claim result.stream == settings.stream and result.controller.correction_ppm == 0.0
+  claim result.buffer.capacity == settings.stream.whole_samples(settings.buffer)
 
   Speaker {
     buffer: Buffer(settings.stream.whole_samples(settings.buffer)),
@@ -107,7 +108,7 @@ pub fn Speaker.step(edit self, now: Duration, inbox: [Message]) -> Glitches {
     @controller.limits,
   )
   claim @gate.rule == old @gate.rule and @controller.limits == old @controller.limits
-  claim @stream == old @stream
+  claim @stream == old @stream and @buffer.capacity == old @buffer.capacity
 
   // A speaker that's heard plays at just the rate that its controller chose.
   claim if not @gate.is_muted {
