@@ -6,10 +6,15 @@
   runs empty, and at a pause. Each time it has to earn its lock again, so every pause is followed by
   a short silence.
 - It doesn't say what a limit on speed changes is measured against. Here it limits the correction
-  that a speaker applies to its own clock, which is all that the speaker can know.
+  that a speaker applies to its own clock, which is all that the speaker can know. So a speaker
+  that runs 40 ppm fast, with a limit of 50, can truly be 90 ppm fast. Should the limit cover both?
 - It doesn't say how silence weighs against accuracy. Here gains can't be named best if they kept a
   speaker unmuted for less than half as long as other gains did. So a set that's silent for 40% of a
   film can still win, and only its time to lock or longest mute shows that. Is half too lenient?
+- It doesn't say when a packet takes up room in a buffer. Here it does from the next step, once
+  that step's audio has been played, so a buffer can pass though it's up to a step too small. With a
+  lead of 100 ms and a delay of 2, a buffer of 91 ms drops nothing. A device that stored each packet
+  as it came would need 98. Should packets be stored as they arrive?
 
 ## Rules that must always hold
 1. Every sample delivered to a speaker is counted exactly once, as consumed, dropped or buffered.
@@ -18,7 +23,8 @@
    time.
 4. Nobody hears the pitch change: a speaker's rate is never corrected further or faster than the
    limits allow, and it plays at just that rate.
-5. Nobody hears a skip or a repeat: a speaker jumps only while it's muted, and never backward.
+5. Nobody hears a skip or a repeat: a speaker jumps only while it's muted, and never back to a
+   sample that it has passed.
 6. The comparison is fair: every set of gains meets the same clocks, delays and losses, and the
    same file always gives the same report.
 7. A speaker gets a message only if it wasn't lost, and then just once, as soon as it has arrived.
@@ -34,11 +40,12 @@
 - The program is under way when the run starts, so a speaker's first audio is due one lead later.
 - A speaker has no estimate until it has had four replies. Until then it keeps the newest audio, and
   what it lets go counts as dropped by a jump.
-- News of a pause travels with the audio, so a speaker plays on until it hears. That isn't counted as
-  an offset, though a trace shows it.
+- News of a pause travels with the audio, so a speaker plays on until it hears. That only counts as
+  an offset if the picture has resumed by then, though a trace always shows it.
 - A muted speaker that's in place keeps playing silently, under the same limits, and those samples
   count as consumed. A stopped one keeps its correction.
-- A speaker that's too far behind jumps forward. One that's too far ahead waits for the picture.
+- A speaker that's too far behind jumps forward. One that's too far ahead waits for the picture,
+  and may then start less than a sample before where it stopped, while it's still muted.
 - Changing one speaker, or adding one at the end of the list, leaves the others' luck as it was.
 - Lost audio isn't sent again, and isn't counted as delivered, nor is audio still on its way at the
   end. It leaves a gap, which doesn't mute the speaker unless the buffer is empty too.

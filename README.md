@@ -99,10 +99,10 @@ its unit, and one that isn't listed here is refused. Those with no default are r
 These are proved of every step of a speaker, for every input, unless the step panics:
 - **Samples.** Every sample that's handed to a speaker is counted exactly once, as consumed, dropped
   or buffered. A buffer never holds more than its size, or holds a sample twice, or takes back one
-  that it has passed.
+  that it has passed. That it drops no more than it has to is only tested.
 - **Muting.** A speaker is unmuted only after an unbroken run of its estimates has been within the
-  room's tolerance for the required time, by its own clock. That the estimates are good is only
-  tested.
+  room's tolerance for the required time, by its own clock. That the estimates are good, and so that
+  it's ever unmuted, is only tested.
 - **Pitch.** Its correction never passes the room's limit, or changes faster than allowed. While it's
   unmuted, it moves through the audio at just the corrected rate, and consumes just the samples that
   it passes. Those rates are by its own clock, give or take a rounding.
@@ -116,8 +116,10 @@ These are proved of every step of a speaker, for every input, unless the step pa
   messages at the same steps, whatever its gains. That a whole run, and `compare`, give all gains the
   same draws and packets is only tested.
 
-The television is also proved to send each sample once, with none left out. The compiler checks that
-only the simulation reads a true clock, sends on a link or steps a speaker.
+The television is also proved to send each sample once, with none left out, and to mark each pause and
+resumption as newer than the last. A speaker's buffer size, clock and link are proved to be the ones
+that its room describes. The compiler checks that only the simulation reads a true clock, sends on a
+link or steps a speaker.
 
 The proofs stop at the loop that runs a room. Tests cover that loop from outside, on generated rooms:
 they check the rules above, compare each speaker's true offset with its drift and correction, and
@@ -125,5 +127,6 @@ replay it outside its room, to show that it acted only on what it was given.
 
 Also only tested: that each link and each kind of traffic has luck of its own, that the same file gives
 the same report, the clocks, the filter (against a textbook's), how well the controller steers (against
-control theory), reading a room, and the figures in the reports. test/run.sh checks the report that's
-printed above. Overflow, and that no clock runs backward, are checked at run time.
+control theory), reading a room, the figures in the reports, and which gains are named best.
+test/run.sh checks the report that's printed above. Overflow, and that no clock runs backward, are
+checked at run time.
