@@ -1,13 +1,6 @@
 # Notes
 
 ## Open questions about the spec
-- It doesn't say when a speaker that's been unmuted goes quiet again. Here it does when its
-  estimate passes a second, wider limit, when its timestamps are too old to trust, when its buffer
-  runs empty, and at a pause. Each time it has to earn its lock again, so every pause is followed by
-  a short silence.
-- It doesn't say what a limit on speed changes is measured against. Here it limits the correction
-  that a speaker applies to its own clock, which is all that the speaker can know. So a speaker
-  that runs 40 ppm fast, with a limit of 50, can truly be 90 ppm fast. Should the limit cover both?
 - It doesn't say how silence weighs against accuracy. Here gains can't be named best if they kept a
   speaker unmuted for less than half as long as other gains did. So a set that's silent for 40% of a
   film can still win, and only its time to lock or longest mute shows that. Is half too lenient?
@@ -40,6 +33,10 @@
 - The program is under way when the run starts, so a speaker's first audio is due one lead later.
 - A speaker has no estimate until it has had four replies. Until then it keeps the newest audio, and
   what it lets go counts as dropped by a jump.
+- A speaker is muted again when its estimate passes the resync limit, when its timestamps are too old
+  to trust, when its buffer runs empty, and at a pause. Each time it has to earn its lock again, so
+  every pause is followed by a short silence.
+- The limits on speed cover the correction alone, and not the clock's own drift.
 - News of a pause travels with the audio, so a speaker plays on until it hears. That only counts as
   an offset if the picture has resumed by then, though a trace always shows it.
 - A muted speaker that's in place keeps playing silently, under the same limits, and those samples

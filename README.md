@@ -66,8 +66,8 @@ its unit, and one that isn't listed here is refused. Those with no default are r
 | `seed` | 1 | chooses the delays and losses |
 | `stream.sample_rate` | 48000 | samples a second |
 | `stream.lead_ms` | | how far ahead of the picture audio is sent |
-| `limits.max_correction_ppm` | | how far a speaker may change its rate |
-| `limits.max_slew_ppm_per_s` | | how fast it may change it |
+| `limits.max_correction_ppm` | | how far a speaker may correct its rate, not counting its clock's drift |
+| `limits.max_slew_ppm_per_s` | | how fast it may change that correction |
 | `lock.tolerance_ms`, `lock.hold_s` | | a speaker is unmuted once its estimate has stayed this close for this long |
 | `lock.resync_ms` | | with an estimate beyond this, it mutes itself and jumps |
 | `timing.interval_ms` | 250 | the time between a speaker's requests for the time |
@@ -77,6 +77,9 @@ its unit, and one that isn't listed here is refused. Those with no default are r
 | `television.clock` | perfect | a clock |
 | `television.pauses` | none | a list of `{"at_s": …, "for_s": …}` |
 | `speakers`, `gains` | | lists, of at least one each |
+
+Both `limits` cover the correction alone, and not the clock's own drift. So a speaker whose clock runs
+40 ppm fast, with a limit of 50, can truly play 90 ppm fast.
 
 | In a | Name | Default | Meaning |
 |-|-|-|-|
