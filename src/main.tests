@@ -130,3 +130,74 @@ test "a bad room exits with 1, and a missing file or a bad command line with 2" 
     expect run_command("compare").exit_code == 2
   })
 }
+
+const tight_room = """
+  \{
+    "duration_s": 20,
+    "stream": \{ "lead_ms": 100 },
+    "limits": \{ "max_correction_ppm": 300, "max_slew_ppm_per_s": 100 },
+    "lock": \{ "tolerance_ms": 0.25, "hold_s": 1, "resync_ms": 3 },
+    "speakers": [\{ "name": "left", "buffer_ms": 100 }],
+    "gains": [\{ "name": "firm", "kp": 0.5 }]
+  }
+  """
+
+const one_in_ten_dropped = """
+  firm (kp 0.5, ki 0): 1 speaker for 20 s, seed 1
+
+           time to  longest   offset                peak   lost    empty   missing     lowest
+  speaker   lock s   mute s  mean ms    rms  worst   ppm  locks  buffers        ms  buffer ms
+  left        1.77     0.00    0.000  0.000  0.000     0      0        0  1820.000     80.000
+
+             samples                               dropped  for lack   by a
+  speaker  delivered  consumed  dropped  buffered  as late   of room   jump
+  left        959040    830880   124320      3840        0     92640  31680
+
+  """
+
+const exact_fit = """
+  firm (kp 0.5, ki 0): 1 speaker for 20 s, seed 1
+
+           time to  longest   offset                peak   lost    empty  missing     lowest
+  speaker   lock s   mute s  mean ms    rms  worst   ppm  locks  buffers       ms  buffer ms
+  left        1.77     0.00    0.000  0.000  0.000     0      0        0    0.000     90.000
+
+             samples                               dropped  for lack   by a
+  speaker  delivered  consumed  dropped  buffered  as late   of room   jump
+  left        959040    923040    31680      4320        0         0  31680
+
+  """
+
+test "a lead of 100 ms needs a buffer of 100 ms, and 99 isn't enough" with scenarios {
+  (buffer_ms, stdout) = each((91, one_in_ten_dropped), (99, one_in_ten_dropped), (100, exact_fit))
+  input = tight_room.replace(`"buffer_ms": 100`, "\"buffer_ms\": {buffer_ms}")
+  with_tool(() => {
+    expect run_command("show - firm", input) == CommandResult { stdout }
+  })
+}
+
+const small_and_enough = """
+  firm (kp 0.5, ki 0): 2 speakers for 20 s, seed 1
+
+           time to  longest   offset                peak   lost    empty   missing     lowest
+  speaker   lock s   mute s  mean ms    rms  worst   ppm  locks  buffers        ms  buffer ms
+  small       1.80     1.04    0.000  0.000  0.000     0      0        0  3040.000     60.000
+  enough      1.80     1.04    0.000  0.000  0.000     0      0        0     0.000     80.000
+
+             samples                               dropped  for lack   by a
+  speaker  delivered  consumed  dropped  buffered  as late   of room   jump
+  small       862080    660480   197760      3840        0    165120  32640
+  enough      862080    825600    32640      3840        0         0  32640
+
+  """
+
+test "a buffer that's too small drops audio with a longer step and a pause too" with scenarios {
+  paused = `"step_ms": 20, "television": { "pauses": [{ "at_s": 8, "for_s": 2 }] }, "speakers"`
+  speakers = `{ "name": "small", "buffer_ms": 90 }, { "name": "enough", "buffer_ms": 110 }`
+  input = tight_room
+    .replace(`"speakers"`, paused)
+    .replace(`{ "name": "left", "buffer_ms": 100 }`, speakers)
+  with_tool(() => {
+    expect run_command("show - firm", input) == CommandResult { stdout: small_and_enough }
+  })
+}
