@@ -137,6 +137,9 @@ pub fn Speaker.step(edit self, now: Duration, inbox: [Message]) -> Glitches {
   claim result.missing
     == if old @gate.is_muted { 0 } else { due - (@buffer.consumed - old @buffer.consumed) }
 
+  // A packet may have arrived before any of those were played, so the buffer has room for both.
+  claim @buffer.buffered + (@buffer.consumed - old @buffer.consumed) <= @buffer.capacity
+
   // An empty buffer costs the lock, and only a speaker that goes quiet has lost it.
   claim if result.ran_empty { result.lost_lock }
   claim if result.lost_lock { not old @gate.is_muted and @gate.is_muted }

@@ -178,3 +178,50 @@ test "a buffer that's shorter than the lead drops what it has no room for" {
   expect bench.run(10s).sum(glitches => glitches.missing) > 0
   expect bench.speaker.buffer.no_room > 0
 }
+
+type BufferMs = Int where 80 <= it <= 130
+type StepMs = Int where 1 <= it <= 25
+type Delivery = prompt | delayed | lost
+
+// A delayed packet arrives just after the next prompt one.
+data Turn { length_ms: StepMs, is_paused: Bool, delivery: Delivery }
+
+// How many samples of these packets there's no room for, in a step of this length.
+fn Speaker.overflow(self, length: Duration, packets: [Packet]) -> Int {
+  due = @stream.progress(@phase, length, @controller.correction_ppm).samples
+  cursor = @buffer.cursor + if @is_playing { due } else { 0 }
+
+  // All that's buffered as the step begins takes up room, whether or not it's then consumed.
+  var room = @buffer.capacity - @buffer.buffered, dropped = 0
+  for packet in packets {
+    timely = max(packet.samples.end - max(packet.samples.first, cursor), 0)
+    if timely <= room { room -= timely } else { dropped += timely }
+  }
+
+  dropped
+}
+
+test "a packet is dropped just when it doesn't fit beside what's buffered and what was just consumed" (
+  buffer_ms: BufferMs,
+  turns: List<Turn>,
+) {
+  var bench = Bench(buffer: buffer_ms * 1ms), delayed = List<Packet>()
+  _ = bench.run(each(500ms, 2s))  // After the shorter of these, it's still muted.
+  for turn in turns {
+    length = turn.length_ms * 1ms
+    bench.now += length
+    packet = bench.television.step(1h + bench.now, not turn.is_paused)
+    var packets = List<Packet>()
+    match turn.delivery {
+      :prompt => packets = [packet] + replace(edit delayed, [])
+      :delayed => delayed.push(packet)
+      :lost => {}
+    }
+
+    no_room = bench.speaker.buffer.no_room + bench.speaker.overflow(length, packets)
+    exchange = Exchange { asked: bench.now, answered: 1h + bench.now, received: bench.now }
+    inbox = packets.map(arrived => Message.audio(arrived)) + [:timing(exchange)]
+    _ = bench.speaker.step(bench.now, inbox)
+    expect bench.speaker.buffer.no_room == no_room
+  }
+}
