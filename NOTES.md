@@ -4,10 +4,6 @@
 - It doesn't say how silence weighs against accuracy. Here gains can't be named best if they kept a
   speaker unmuted for less than half as long as other gains did. So a set that's silent for 40% of a
   film can still win, and only its time to lock or longest mute shows that. Is half too lenient?
-- It doesn't say when a packet takes up room in a buffer. Here it does from the next step, once
-  that step's audio has been played, so a buffer can pass though it's up to a step too small. With a
-  lead of 100 ms and a delay of 2, a buffer of 91 ms drops nothing. A device that stored each packet
-  as it came would need 98. Should packets be stored as they arrive?
 
 ## Rules that must always hold
 1. Every sample delivered to a speaker is counted exactly once, as consumed, dropped or buffered.
@@ -24,6 +20,8 @@
 8. Each speaker's link has luck of its own, and so does each kind of traffic on it.
 9. Gains aren't named best for having been muted while others lost a lock, or for having kept a
    speaker silent for most of the time that others played.
+10. What a speaker has buffered, together with what it consumed in that step, never comes to more
+    than its buffer's size. A packet that fits by this rule is never dropped for lack of room.
 
 ## Other rules that a user would notice
 - Joins, pauses and resumptions take effect at the next step. A pause that falls between two steps
@@ -46,6 +44,8 @@
 - Changing one speaker, or adding one at the end of the list, leaves the others' luck as it was.
 - Lost audio isn't sent again, and isn't counted as delivered, nor is audio still on its way at the
   end. It leaves a gap, which doesn't mute the speaker unless the buffer is empty too.
+- Muted or not, the samples that a speaker consumed in a step take up room until the next step, though
+  reports and the trace count them as consumed. A jump frees its room at once, and a gap uses none.
 - A packet's late samples are dropped. If the rest doesn't fit, all of the rest is dropped.
 - A lock that's lost to an empty buffer or to old timestamps is the link's doing, so it doesn't count
   against any gains. Disagreement and offset are ranked by rms, to the microsecond.

@@ -51,6 +51,11 @@ worst of any run. To look into one run:
     tmp/main show examples/living-room.json firm --seed 7    # each speaker, and its samples
     tmp/main trace examples/living-room.json firm --every 1s > firm.csv
 
+If you're choosing a buffer, look in `show` for samples dropped for lack of room. The size at which
+there are none errs on the safe side, and can be up to a step more than a device needs, because the
+samples that a speaker consumed in a step still take up room for that step's packets. With a lead of
+100 ms and a delay of 2, a device has to hold 98 ms, and here it takes 100.
+
 A positive offset means that the sound is early. A room named `-` is read from standard input. The
 exit code is 1 for a mistake in the room or an unknown name of gains, and 2 for a bad command line or
 a file that can't be read or written.
@@ -101,8 +106,11 @@ Both `limits` cover the correction alone, and not the clock's own drift. So a sp
 ## What's proved, and what's tested
 These are proved of every step of a speaker, for every input, unless the step panics:
 - **Samples.** Every sample that's handed to a speaker is counted exactly once, as consumed, dropped
-  or buffered. A buffer never holds more than its size, or holds a sample twice, or takes back one
-  that it has passed. That it drops no more than it has to is only tested.
+  or buffered. A buffer never holds a sample twice, or takes back one that it has passed.
+- **Room.** What a speaker has buffered, together with what it consumed in that step, never comes to
+  more than its buffer's size. A packet that fits by this rule is never dropped for lack of room,
+  unless it repeats a sample that's buffered, which the television's packets don't. That a jump drops
+  no more than it has to is only tested.
 - **Muting.** A speaker is unmuted only after an unbroken run of its estimates has been within the
   room's tolerance for the required time, by its own clock. That the estimates are good, and so that
   it's ever unmuted, is only tested.

@@ -22,11 +22,13 @@ pub type Buffer {
   pub readonly no_room: Size = 0,  // dropped, since the buffer was full or their place was taken
   pub readonly skipped: Size = 0,  // dropped by a jump
   pub readonly buffered: Size = 0,
-  spans: List<Span> = [],  // in no order, since packets overtake each other
+  pub readonly just_consumed: Size = 0,  // consumed in this step, and still taking up room
+  spans: List<Span> = [],                // in no order, since packets overtake each other
 }
   // Every delivered sample is counted exactly once.
   claim @delivered == @consumed + @late + @no_room + @skipped + @buffered
-  claim @buffered == @spans.sum(span => span.size()) and @buffered <= @capacity
+  claim @buffered == @spans.sum(span => span.size())
+  claim @buffered + @just_consumed <= @capacity
 
   // No sample is held twice, or held again once the cursor has passed it.
   claim every sample: Int { @spans.count(span => span.has(sample)) <= 1 }
@@ -46,18 +48,35 @@ pub spec fn Buffer.held_before(self, sample: Int) -> Int {
   @spans.sum(span => max(min(span.end, sample) - span.first, 0))
 }
 
+// Frees the room of the samples that were consumed in the last step. They keep it until now, since
+// that step's packets may have arrived before any of them was played.
+pub fn Buffer.begin_step(edit self) { @just_consumed = 0 }
+
 // Keeps the part of a packet that's still ahead of the cursor, if there's room for all of that.
 pub fn Buffer.receive(edit self, packet: Span) {
   claim @delivered == old @delivered + packet.size()
   claim @late == old @late + max(min(packet.end, @cursor) - packet.first, 0)
   claim @cursor == old @cursor and @consumed == old @consumed and @skipped == old @skipped
 
+  // That part is kept or dropped whole. If it fits, it's only dropped for repeating a sample.
+  spec ahead = max(packet.end - max(packet.first, old @cursor), 0)
+  spec fits = old @buffered + old @just_consumed + ahead <= old @capacity
+  claim @no_room == old @no_room or @no_room == old @no_room + ahead
+  claim if fits and every sample in packet.first..packet.end { not (old self).holds(sample) } {
+    @no_room == old @no_room
+  }
+
   timely = packet.part_from(@cursor)
   @delivered += packet.size()
   @late += packet.size() - timely.size()
   if timely.size() == 0 { return }
 
-  if timely.size() > @capacity - @buffered or @spans.any(span => span.overlaps(timely)) {
+  prove every span in @spans {
+    if span.overlaps(timely) { (old self).holds(max(span.first, timely.first)) }
+  }
+
+  room = @capacity - @buffered - @just_consumed
+  if timely.size() > room or @spans.any(span => span.overlaps(timely)) {
     @no_room += timely.size()
     return
   }
@@ -74,6 +93,7 @@ pub fn Buffer.receive(edit self, packet: Span) {
 pub fn Buffer.play(edit self, count: Size) -> Size {
   claim @cursor == old @cursor + count
   claim @consumed == old @consumed + (old self).held_before(@cursor)
+  claim @just_consumed == old @just_consumed + (@consumed - old @consumed)
   claim result == count - (@consumed - old @consumed)
   claim @delivered == old @delivered and @skipped == old @skipped
 
@@ -81,6 +101,7 @@ pub fn Buffer.play(edit self, count: Size) -> Size {
   played = remove_before(edit @spans, @cursor)
   @buffered -= played
   @consumed += played
+  @just_consumed += played
   count - played
 }
 

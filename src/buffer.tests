@@ -17,18 +17,41 @@ test "a packet that just fits is kept, and one more sample isn't" {
   expect (buffer.buffered, buffer.no_room) == (10, 1)
 }
 
+test "consumed samples keep their room until the next step, even after a jump" {
+  var buffer = Buffer.new(10)
+  buffer.receive(Span { first: 0, end: 10 })
+  expect buffer.play(4) == 0
+  buffer.skip_to(7)
+  buffer.receive(Span { first: 10, end: 14 })
+  buffer.receive(Span { first: 14, end: 17 })
+  expect (buffer.consumed, buffer.buffered, buffer.no_room) == (4, 6, 4)
+
+  buffer.begin_step()
+  buffer.receive(Span { first: 17, end: 21 })
+  expect (buffer.consumed, buffer.buffered, buffer.no_room) == (4, 10, 4)
+}
+
+test "a gap that's played through takes no room, and nor do a packet's late samples" {
+  var buffer = Buffer.new(10)
+  buffer.receive(Span { first: 0, end: 2 })
+  expect buffer.play(6) == 4
+  buffer.receive(Span { first: 2, end: 14 })
+  expect (buffer.late, buffer.buffered, buffer.no_room) == (4, 8, 0)
+}
+
 type Few = Int where 0 <= it <= 12
-type Action = receive(ahead: Few, size: Few) | play(Few) | skip(Few)
+type Action = receive(ahead: Few, size: Few) | play(Few) | skip(Few) | begin_step
 type Fate = buffered | consumed | late | no_room | skipped
 
 // Follows each delivered sample by itself.
-type Model { cursor: Int = 0, fates: List<(Int, Fate)> = [] }
+type Model { cursor: Int = 0, step_began_at: Int = 0, fates: List<(Int, Fate)> = [] }
 
 fn Model.count(self, fate: Fate) -> Int { @fates.count(entry => entry.1 == fate) }
 fn Model.holds(self, sample: Int) -> Bool { @fates.has((sample, :buffered)) }
 
 fn Model.receive(edit self, first: Int, end: Int, capacity: Int) {
-  var room = capacity - @count(:buffered), is_taken = false
+  consumed_in_step = @fates.count(entry => entry.1 == :consumed and entry.0 >= @step_began_at)
+  var room = capacity - @count(:buffered) - consumed_in_step, is_taken = false
   for sample in max(first, @cursor)..end {
     room -= 1
     if @holds(sample) { is_taken = true }
@@ -64,6 +87,10 @@ test "the ledger matches a model that follows every sample" (actions: List<Actio
       :skip(ahead) => {
         buffer.skip_to(near + ahead)
         model.move_to(near + ahead, :skipped)
+      }
+      :begin_step => {
+        buffer.begin_step()
+        model.step_began_at = model.cursor
       }
     }
 

@@ -140,12 +140,18 @@ pub fn Speaker.step(edit self, now: Duration, inbox: [Message]) -> Glitches {
   // A packet may have arrived before any of those were played, so the buffer has room for both.
   claim @buffer.buffered + (@buffer.consumed - old @buffer.consumed) <= @buffer.capacity
 
+  // Of all that it has consumed, only those samples count against a packet.
+  claim before Buffer.receive(receiver, _) {
+    receiver.just_consumed == receiver.consumed - old @buffer.consumed
+  }
+
   // An empty buffer costs the lock, and only a speaker that goes quiet has lost it.
   claim if result.ran_empty { result.lost_lock }
   claim if result.lost_lock { not old @gate.is_muted and @gate.is_muted }
 
   was_heard = not @gate.is_muted
   timeline = @timeline
+  @buffer.begin_step()
   silent = if @is_playing { @play(now - @estimate.at) } else { 0 }
 
   // With nothing left it stops. If it ran on, through a pause that it never heard of, it would end
