@@ -201,3 +201,96 @@ test "a buffer that's too small drops audio with a longer step and a pause too" 
     expect run_command("show - firm", input) == CommandResult { stdout: small_and_enough }
   })
 }
+
+const two_speeds = """
+  \{
+    "duration_s": 30,
+    "stream": \{ "lead_ms": 100 },
+    "limits": \{ "max_correction_ppm": 300, "max_slew_ppm_per_s": 100 },
+    "lock": \{ "tolerance_ms": 0.1, "hold_s": 2, "resync_ms": 3 },
+    "speakers": [
+      \{ "name": "left", "buffer_ms": 200, "clock": \{ "cold_ppm": 100 } },
+      \{ "name": "right", "buffer_ms": 200, "clock": \{ "cold_ppm": -80 } }
+    ],
+    "gains": [\{ "name": "quick", "kp": 1, "ki": 0.3 }, \{ "name": "slow", "kp": 0.3, "ki": 0.1 }]
+  }
+  """
+
+const well_under = """
+  2 speakers for 30 s, seed 1
+
+         time to  longest  disagreement         offset         peak   lost    empty  missing
+  gains   lock s   mute s        rms ms  worst  rms ms  worst   ppm  locks  buffers       ms
+  quick     2.79     0.00         0.062  0.222   0.031  0.124   129      0        0    0.000
+  slow     10.64     0.00         0.038  0.071   0.019  0.044   130      0        0    0.000
+
+  Of the gains that locked every speaker:
+    quickest to lock:       quick
+    closest together:       quick
+    closest to the picture: quick
+    left out for muting:    slow
+
+  """
+
+const just_under = """
+  2 speakers for 81.46 s, seed 1
+
+         time to  longest  disagreement         offset         peak   lost    empty  missing
+  gains   lock s   mute s        rms ms  worst  rms ms  worst   ppm  locks  buffers       ms
+  quick     2.79     0.00         0.036  0.222   0.018  0.124   129      0        0    0.000
+  slow     10.64     0.00         0.020  0.071   0.010  0.044   130      0        0    0.000
+
+  Of the gains that locked every speaker:
+    quickest to lock:       quick
+    closest together:       quick
+    closest to the picture: quick
+    left out for muting:    slow
+
+  """
+
+const nine_tenths = """
+  2 speakers for 81.47 s, seed 1
+
+         time to  longest  disagreement         offset         peak   lost    empty  missing
+  gains   lock s   mute s        rms ms  worst  rms ms  worst   ppm  locks  buffers       ms
+  quick     2.79     0.00         0.036  0.222   0.018  0.124   129      0        0    0.000
+  slow     10.64     0.00         0.020  0.071   0.010  0.044   130      0        0    0.000
+
+  Of the gains that locked every speaker:
+    quickest to lock:       quick
+    closest together:       slow
+    closest to the picture: slow
+
+  """
+
+test "gains that lock late are left out, until they're heard for nine tenths as long"
+    with scenarios {
+  (seconds, stdout) = each((30.0, well_under), (81.46, just_under), (81.47, nine_tenths))
+  input = two_speeds.replace(`"duration_s": 30`, "\"duration_s\": {seconds}")
+  with_tool(() => {
+    expect run_command("compare -", input) == CommandResult { stdout }
+  })
+}
+
+const no_winner = """
+  2 speakers for 30 s, seed 1
+
+           time to  longest  disagreement         offset         peak   lost    empty  missing
+  gains     lock s   mute s        rms ms  worst  rms ms  worst   ppm  locks  buffers       ms
+  slow       11.17     0.00         0.046  0.087   0.023  0.048   153      0        0    0.000
+  ringing    13.34     0.00         0.137  0.242   0.075  0.145   183      0        0    0.000
+
+  Of the gains that locked every speaker:
+    left out for muting:    slow, ringing
+
+  """
+
+test "nobody wins if each set of gains keeps a different speaker quiet" with scenarios {
+  input = two_speeds
+    .replace(`"cold_ppm": -80`, `"cold_ppm": -120`)
+    .replace(`"slow", "kp": 0.3, "ki": 0.1`, `"ringing", "kp": 0.1, "ki": 0.3`)
+    .replace(`"quick", "kp": 1, "ki": 0.3`, `"slow", "kp": 0.3, "ki": 0.1`)
+  with_tool(() => {
+    expect run_command("compare -", input) == CommandResult { stdout: no_winner }
+  })
+}
