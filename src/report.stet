@@ -133,7 +133,26 @@ fn contenders(locked: [Trial]) -> List<Trial> {
   heard.filter(trial => not heard.any(rival => is_steadier(rival.score, trial.score)))
 }
 
+// It kept each speaker unmuted for at least nine tenths as long as the rival did.
+spec fn keeps_up_with(score: Score, rival: Score) -> Bool {
+  every at in 0..rival.unmuted_for.size {
+    at < score.unmuted_for.size
+      and 10 * score.unmuted_for[at].micros() >= 9 * rival.unmuted_for[at].micros()
+  }
+}
+
 fn verdict(trials: [Trial]) -> Text {
+  // No gains can win a title by keeping a speaker quiet.
+  claim before best(_, candidates, _) {
+    every candidate in candidates {
+      every rival in trials {
+        if rival.score.speakers.all(speaker => speaker.time_to_lock is not none) {
+          keeps_up_with(candidate.score, rival.score)
+        }
+      }
+    }
+  }
+
   locked = trials.filter(trial => trial.score.time_to_lock() is not none)
   if locked.is_empty() { return "No gains locked every speaker.\n" }
 

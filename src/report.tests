@@ -122,7 +122,7 @@ test "locks that are lost with the link don't count against any gains" (mutes: L
   expect verdict([near, far]).contains("closest to the picture: near\n")
 }
 
-test "the closer gains win, unless they kept a speaker unmuted for under half as long as a rival" (
+test "the closer gains win, unless they kept a speaker unmuted for under nine tenths as long" (
   first_run: List<(Bool, Bool)>,
   second_run: List<(Bool, Bool)>,
 ) {
@@ -135,7 +135,60 @@ test "the closer gains win, unless they kept a speaker unmuted for under half as
   ])
 
   heard = [ours, theirs].map(runs => runs.sum(mutes => 1 + mutes.count(is_muted => not is_muted)))
-  winner = if 2 * heard[0] >= heard[1] { "near" } else { "far" }
+  winner = if 10 * heard[0] >= 9 * heard[1] { "near" } else { "far" }
+  expect text.contains("closest to the picture: {winner}\n")
+}
+
+// These lie on both sides of nine tenths of each other, and 27 is exactly that much of 30.
+type Heard = Int where 25 <= it <= 31
+
+data Outcome { left: Heard, right: Heard, is_locked: Bool, has_strayed: Bool }
+
+fn Outcome.trial(self, name: Str) -> Trial {
+  var trial = made_up(name, if @is_locked { 1s } else { none }, Int(@has_strayed))
+  trial.score.unmuted_for = [@left * 1s, @right * 1s]
+  trial
+}
+
+fn Outcome.is_quiet(self, all: [Outcome]) -> Bool {
+  all.any(
+    rival => rival.is_locked and (10 * @left < 9 * rival.left or 10 * @right < 9 * rival.right)
+  )
+}
+
+fn Outcome.is_left_out(self, all: [Outcome]) -> Bool {
+  steady =
+    all.filter(rival => rival.is_locked and not rival.is_quiet(all) and not rival.has_strayed)
+  @is_quiet(all)
+    or (@has_strayed and steady.any(rival => rival.left + rival.right >= @left + @right))
+}
+
+test "of any sets that tie, just the quiet and the straying ones are left out" (
+  outcomes: List<Outcome>,
+) {
+  var trials = List<Trial>(), winners = List<Text>(), left_out = List<Text>()
+  for at, outcome in outcomes {
+    trials.push(outcome.trial("{at}"))
+    if not outcome.is_locked { continue }
+    if outcome.is_left_out(outcomes) { left_out.push("{at}") } else { winners.push("{at}") }
+  }
+
+  var lines = List<Text>()
+  if not winners.is_empty() { lines.push("  quickest to lock:       {winners.join(", ")}") }
+  if not left_out.is_empty() {
+    lines.push("  left out for muting:    {left_out.join(", ")}")
+  }
+
+  expect verdict(trials).lines()[1..].join("\n") == lines.join("\n")
+}
+
+test "nine tenths is still exact when the runs add up to more than a Duration can hold" {
+  (years, winner) = each((45_000, "near"), (44_999, "far"))
+  text = verdict([
+    Trial { gains: Gains { name: "near", kp: 0.0 }, score: score.of_years(years, 1ms) },
+    Trial { gains: Gains { name: "far", kp: 0.0 }, score: score.of_years(50_000, 2ms) },
+  ])
+
   expect text.contains("closest to the picture: {winner}\n")
 }
 

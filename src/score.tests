@@ -66,6 +66,14 @@ pub fn of_runs(runs: [List<Bool>], place: Size, offset: Duration) -> Score {
   pooled
 }
 
+// Pools runs of a year each, all through which a room's only speaker is heard.
+pub fn of_years(runs: Runs, offset: Duration) -> Score {
+  var year = Score(1), pooled = Score(0)
+  year.add(Frame { time: 0s, is_paused: false, speakers: [heard(offset)] }, 8760h)
+  for _ in 0..runs { pooled.merge(year) }
+  pooled
+}
+
 test "time to lock runs from each speaker's joining, and the room's is the slowest" {
   var score = Score(2)
   score.show([muted(), none])
