@@ -1,9 +1,7 @@
 # Notes
 
 ## Open questions about the spec
-- It doesn't say how silence weighs against accuracy. Here gains can't be named best if they kept a
-  speaker unmuted for less than half as long as other gains did. So a set that's silent for 40% of a
-  film can still win, and only its time to lock or longest mute shows that. Is half too lenient?
+None.
 
 ## Rules that must always hold
 1. Every sample delivered to a speaker is counted exactly once, as consumed, dropped or buffered.
@@ -18,8 +16,9 @@
    same file always gives the same report.
 7. A speaker gets a message only if it wasn't lost, and then just once, as soon as it has arrived.
 8. Each speaker's link has luck of its own, and so does each kind of traffic on it.
-9. Gains aren't named best for having been muted while others lost a lock, or for having kept a
-   speaker silent for most of the time that others played.
+9. Gains aren't named best for having been muted while others lost a lock. No set is named best at
+   anything if it kept a speaker unmuted for less than nine tenths as long as another set that locked
+   every speaker.
 10. What a speaker has buffered, together with what it consumed in that step, never comes to more
     than its buffer's size. A packet that fits by this rule is never dropped for lack of room.
 

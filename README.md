@@ -41,9 +41,13 @@ controller corrects its playback rate, within your limits on audible changes.
 
 A muted speaker has no offset, so gains could look good just by keeping speakers quiet. A set is *left
 out for muting* if either of these holds:
-- It kept some speaker unmuted for less than half as long as another set did.
+- It kept some speaker unmuted for less than nine tenths as long as another set did. Pauses don't
+  count, and with `--runs` each speaker's time is its total over the runs.
 - Its speakers strayed past `resync_ms` and muted themselves more often than with a remaining set,
   which kept them unmuted for at least as long.
+
+Only sets that locked every speaker are compared. If they're all left out, the verdict lists them and
+names no winner. A longer run may settle it, since the time to lock then counts for less.
 
 With `--runs`, each rms covers all the runs, the last three columns are totals, and the rest are the
 worst of any run. To look into one run:
@@ -132,12 +136,16 @@ resumption as newer than the last. A speaker's buffer size, clock and link are p
 that its room describes. The compiler checks that only the simulation reads a true clock, sends on a
 link or steps a speaker.
 
+The verdict is proved to choose each winner only from sets that, by their scores, kept every speaker
+unmuted for at least nine tenths as long as each set that locked every speaker. Measuring those times,
+the rule on straying and that no other set is left out are only tested.
+
 The proofs stop at the loop that runs a room. Tests cover that loop from outside, on generated rooms:
 they check the rules above, compare each speaker's true offset with its drift and correction, and
 replay it outside its room, to show that it acted only on what it was given.
 
 Also only tested: that each link and each kind of traffic has luck of its own, that the same file gives
 the same report, the clocks, the filter (against a textbook's), how well the controller steers (against
-control theory), reading a room, the figures in the reports, and which gains are named best.
-test/run.sh checks the report that's printed above. Overflow, and that no clock runs backward, are
-checked at run time.
+control theory), reading a room, the figures in the reports, and which of the remaining sets is named
+best. test/run.sh checks the report that's printed above. Overflow, and that no clock runs backward,
+are checked at run time.

@@ -112,10 +112,18 @@ fn heading(room: Room, runs: Runs) -> Text {
   "{speakers} for {room.duration.float_seconds()} s, {seeds} {room.seed}"
 }
 
-// The rival kept some speaker unmuted for more than twice as long.
+// It kept each speaker unmuted for at least nine tenths as long as the rival did.
+spec fn keeps_up_with(score: Score, rival: Score) -> Bool {
+  every at in 0..rival.unmuted_steps.size {
+    at < score.unmuted_steps.size and 10 * score.unmuted_steps[at] >= 9 * rival.unmuted_steps[at]
+  }
+}
+
 fn is_heard_far_more(rival: Score, score: Score) -> Bool {
-  for at, time in rival.unmuted_for {
-    if time > 2 * score.unmuted_for[at] { return true }
+  claim result == not keeps_up_with(score, rival)
+
+  for at, steps in rival.unmuted_steps {
+    if 10 * score.unmuted_steps[at] < 9 * steps { return true }
   }
 
   false
@@ -128,17 +136,13 @@ fn is_steadier(rival: Score, score: Score) -> Bool {
 
 // A muted speaker has no offset, so gains could look good just by keeping speakers quiet.
 fn contenders(locked: [Trial]) -> List<Trial> {
+  claim every trial in result {
+    every rival in locked { keeps_up_with(trial.score, rival.score) }
+  }
+
   heard =
     locked.filter(trial => not locked.any(rival => is_heard_far_more(rival.score, trial.score)))
   heard.filter(trial => not heard.any(rival => is_steadier(rival.score, trial.score)))
-}
-
-// It kept each speaker unmuted for at least nine tenths as long as the rival did.
-spec fn keeps_up_with(score: Score, rival: Score) -> Bool {
-  every at in 0..rival.unmuted_for.size {
-    at < score.unmuted_for.size
-      and 10 * score.unmuted_for[at].micros() >= 9 * rival.unmuted_for[at].micros()
-  }
 }
 
 fn verdict(trials: [Trial]) -> Text {

@@ -60,6 +60,7 @@ test "gains that let a speaker stray are left out, and not those that lose it to
   scores = room.gains.map(gains => score.trial(room, gains).score)
   expect scores[0].lost_locks() == 1 and scores[0].strays() == 0
   expect scores[1].strays() == scores[1].lost_locks() - 1
+  expect not is_heard_far_more(scores[0], scores[1])
   expect verdict_on(room).lines()[1..] == [
     "  quickest to lock:       firm",
     "  closest to the picture: firm",
@@ -110,9 +111,9 @@ test "gains that are closer, and are heard whenever their rival is, always beat 
   expect text.contains("closest to the picture: good\n") == seconds.any(both => not both.0.is_muted)
 }
 
-// It's heard for most of the run, and is only muted for want of audio or timestamps.
+// It's heard for nine tenths of the run, and is only muted for want of audio or timestamps.
 fn cut_off(mutes: [Bool]) -> List<Second> {
-  all = List.filled(mutes.size + 1, false) + mutes
+  all = List.filled(9 * mutes.size + 1, false) + mutes
   all.map(is_muted => Second { is_muted, has_estimate: false })
 }
 
@@ -146,7 +147,7 @@ data Outcome { left: Heard, right: Heard, is_locked: Bool, has_strayed: Bool }
 
 fn Outcome.trial(self, name: Str) -> Trial {
   var trial = made_up(name, if @is_locked { 1s } else { none }, Int(@has_strayed))
-  trial.score.unmuted_for = [@left * 1s, @right * 1s]
+  trial.score.unmuted_steps = [@left, @right]
   trial
 }
 

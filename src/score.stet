@@ -87,14 +87,14 @@ pub data Score {
   speakers: List<SpeakerScore>,
   offset: Errors = Errors {},        // of every speaker that's heard
   disagreement: Errors = Errors {},  // between the earliest and the latest, when several are heard
-  unmuted_for: List<Duration> = [],  // for each of the room's speakers, over all the runs
+  unmuted_steps: List<Size> = [],    // for each of the room's speakers, over all the runs
   was_paused: Bool = false,          // as of the last frame
 }
 
 fn Score.new(speaker_count: Size) -> Score {
   Score {
     speakers: List.filled(speaker_count, SpeakerScore {}),
-    unmuted_for: List.filled(speaker_count, 0s),
+    unmuted_steps: List.filled(speaker_count, 0),
   }
 }
 
@@ -111,7 +111,7 @@ fn Score.add(edit self, frame: Frame, step: Duration) {
   for at, joined in frame.speakers {
     reading = joined else continue
     @speakers[at].add(reading, step)
-    if not reading.is_muted { @unmuted_for[at] += step }
+    if not reading.is_muted { @unmuted_steps[at] += 1 }
   }
 
   heard = frame.speakers.filter_map(joined => heard_offset(try joined))
@@ -126,12 +126,14 @@ fn Score.merge(edit self, other: Score) {
   @speakers.extend(other.speakers)
   @offset.merge(other.offset)
   @disagreement.merge(other.disagreement)
-  @unmuted_for.grow_to(other.unmuted_for.size, 0s)
-  for at, time in other.unmuted_for { @unmuted_for[at] += time }
+  @unmuted_steps.grow_to(other.unmuted_steps.size, 0)
+  for at, steps in other.unmuted_steps { @unmuted_steps[at] += steps }
 }
 
 // That of the slowest speaker, or none if one never locked.
 pub fn Score.time_to_lock(self) -> Duration? {
+  claim (result is not none) == @speakers.all(speaker => speaker.time_to_lock is not none)
+
   var slowest = 0s
   for speaker in @speakers { slowest = max(slowest, try speaker.time_to_lock) }
   slowest
@@ -141,11 +143,7 @@ pub fn Score.lost_locks(self) -> Int { @speakers.sum(speaker => speaker.lost_loc
 
 pub fn Score.strays(self) -> Int { @speakers.sum(speaker => speaker.strays) }
 
-pub fn Score.total_unmuted(self) -> Duration {
-  var total = 0s
-  for time in @unmuted_for { total += time }
-  total
-}
+pub fn Score.total_unmuted(self) -> Int { @unmuted_steps.sum() }
 
 // How one set of gains did.
 pub data Trial { gains: Gains, score: Score }
