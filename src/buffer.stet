@@ -34,6 +34,9 @@ pub type Buffer {
   claim every sample: Int { @spans.count(span => span.has(sample)) <= 1 }
   claim every span in @spans { @cursor <= span.first }
 
+  // Once a sample has been kept, it's never dropped for lack of room.
+  claim every pub method except [receive] { @no_room == old @no_room }
+
 pub fn Buffer.new(capacity: Size) -> Buffer { Buffer { capacity } }
 
 pub fn Buffer.dropped(self) -> Int {
