@@ -1,7 +1,10 @@
 # Notes
 
 ## Open questions about the spec
-None.
+- Should `tune` choose gains with which no speaker was ever heard? A speaker can be unmuted and have
+  only gaps to play, and then it has no offset, which meets any target for it. For now such a set
+  ranks after every set that has an offset, and can be chosen if there's no other. A target for
+  `missing_ms` rules it out.
 
 ## Rules that must always hold
 1. Every sample delivered to a speaker is counted exactly once, as consumed, dropped or buffered.
@@ -13,7 +16,7 @@ None.
 5. Nobody hears a skip or a repeat: a speaker jumps only while it's muted, and never back to a
    sample that it has passed.
 6. The comparison is fair: every set of gains meets the same clocks, delays and losses, and the
-   same file always gives the same report.
+   same file always gives the same report. `show` with a run's seed reproduces that run.
 7. A speaker gets a message only if it wasn't lost, and then just once, as soon as it has arrived.
 8. Each speaker's link has luck of its own, and so does each kind of traffic on it.
 9. Gains aren't named best for having been muted while others lost a lock. No set is named best at
@@ -21,6 +24,9 @@ None.
    every speaker.
 10. What a speaker has buffered, together with what it consumed in that step, never comes to more
     than its buffer's size. A packet that fits by this rule is never dropped for lack of room.
+11. `tune` confirms gains only if they locked every speaker and met every target in every run, both
+    those that chose them and as many fresh ones.
+12. `tune` never chooses gains that `compare` leaves out for muting.
 
 ## Other rules that a user would notice
 - Joins, pauses and resumptions take effect at the next step. A pause that falls between two steps
@@ -48,6 +54,9 @@ None.
 - A packet's late samples are dropped. If the rest doesn't fit, all of the rest is dropped.
 - A lock that's lost to an empty buffer or to old timestamps is the link's doing, so it doesn't count
   against any gains. Disagreement and offset are ranked by rms, to the microsecond.
-- Times are kept to the microsecond, and may be up to a year. Drifts and limits may be up to 100,000
-  ppm, gains up to a million, and the sample rate up to 10 MHz.
-- Names have to be distinct, and every speaker has to join before the run ends.
+- Times are kept to the microsecond, and may be up to a year, though a target may be longer. Drifts
+  and limits may be up to 100,000 ppm, gains up to a million, and the sample rate up to 10 MHz.
+- A target's digits below a microsecond are dropped, so it's never loosened. One that's `null` counts
+  as left out, and `lost_locks` is written with no point or exponent.
+- Names have to be distinct, the grid's included, and every speaker has to join before the run ends.
+- After the largest seed, 18446744073709551615, runs go on from seed 0.
