@@ -85,7 +85,12 @@ its unit, and one that isn't listed here is refused. Those with no default are r
 | `timing.wander_ppm` | 0.5 | how far the filter assumes that drift wanders in a second |
 | `television.clock` | perfect | a clock |
 | `television.pauses` | none | a list of `{"at_s": …, "for_s": …}` |
-| `speakers`, `gains` | | lists, of at least one each |
+| `speakers`, `gains` | | lists, of at least one each. With a grid, `gains` may be empty or left out |
+| `grid.kp`, `grid.ki` | no grid; `ki` is `[0]` | lists, of at least one number each |
+
+A grid adds a set of gains for each pair, after those in `gains`, and every command treats them like
+any other. `{"kp": [0.5, 2], "ki": [0, 0.3]}` adds `0.5/0`, `0.5/0.3`, `2/0` and `2/0.3`. No two sets
+may have the same name.
 
 Both `limits` cover the correction alone, and not the clock's own drift. So a speaker whose clock runs
 40 ppm fast, with a limit of 50, can truly play 90 ppm fast.

@@ -294,3 +294,16 @@ test "nobody wins if each set of gains keeps a different speaker quiet" with sce
     expect run_command("compare -", input) == CommandResult { stdout: no_winner }
   })
 }
+
+// The same speakers, with `parts` in place of their gains.
+fn two_speeds_with(parts: Str) -> Text { two_speeds.cut_text(`"gains"`).0 + parts + "}" }
+
+test "every command treats a grid's sets like those that are listed" with scenarios {
+  command = each("compare - --runs 2", "show - 2/0.3", "trace - 0.5/0.3")
+  grid = two_speeds_with(`"grid": { "kp": [0.5, 2.0], "ki": [0.3] }`)
+  sets = `{ "name": "0.5/0.3", "kp": 0.5, "ki": 0.3 }, { "name": "2/0.3", "kp": 2, "ki": 0.3 }`
+  with_tool(() => {
+    listed = run_command(command, input: two_speeds_with("\"gains\": [{sets}]"))
+    expect listed.exit_code == 0 and run_command(command, input: grid) == listed
+  })
+}

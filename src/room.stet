@@ -1,7 +1,7 @@
 // The file that describes a room, and the gains to try in it.
 import json { Json }
 import ./clock { Drift }
-import ./controller { Gains, Limits }
+import ./controller { Gain, Gains, Limits }
 import ./filter { Timing }
 import ./gate { LockRule }
 import ./network { Conditions }
@@ -26,6 +26,17 @@ pub SpeakerPlan is Json {
   joins_at as "joins_at_s"
 }
 
+pub type GridValues = List<Gain> where not it.is_empty(), "can't be empty"
+
+// A set of gains for each pair of values.
+pub data Grid { kp: GridValues, ki: GridValues = [0.0] }
+
+pub Grid is Json
+
+fn Grid.sets(self) -> List<Gains> {
+  @kp.flat_map(kp => @ki.map(ki => Gains { name: "{kp}/{ki}", kp, ki }))
+}
+
 pub data Room {
   duration: PositiveSeconds,
   step: PositiveMilliseconds = 10ms,
@@ -36,7 +47,8 @@ pub data Room {
   timing: Timing = Timing {},
   television: TelevisionPlan = TelevisionPlan {},
   speakers: List<SpeakerPlan>,
-  gains: List<Gains>,
+  gains: List<Gains> = [],
+  grid: Grid? = none,  // `parse` moves its sets to the end of `gains`
 }
 
 pub Room is Json {
@@ -48,13 +60,24 @@ pub data Invalid { message: Text }
 
 // Reading is strict, since a misspelled name would otherwise be a drift or a loss of zero.
 pub fn parse(source: [u8]) -> Room {
-  room = json.decode_strict<Room>(source) catch e { fail Invalid { message: "{e}" } }
+  var room = decode(source) catch e { fail Invalid { message: "{e}" } }
+  if room.grid.take() is some(grid) { room.gains.append(grid.sets()) }
+
   check_names("speakers", room.speakers.map(speaker => speaker.name))
   check_names("gains", room.gains.map(gains => gains.name))
 
   if room.speakers.first_where(speaker => speaker.joins_at >= room.duration) is some(absent) {
     fail Invalid { message: "the run ends before {json.quote(absent.name)} joins" }
   }
+
+  room
+}
+
+fn decode(source: [u8]) -> Room {
+  room = json.decode_strict<Room>(source)
+
+  // Only a grid lets the gains be left out, and `items` fails if they are.
+  if room.gains.is_empty() and room.grid is none { _ = json.parse(source).at("gains").items() }
 
   room
 }

@@ -41,6 +41,46 @@ test "there has to be a speaker, and gains to try" {
   }
 }
 
+// The example, with `parts` in place of its gains.
+fn ending_with(parts: Str) -> List<u8> { concat([example.cut_bytes(`"gains"`).0, parts, "}"]) }
+
+fn names_with(parts: Str) -> List<Text> { parse(ending_with(parts)).gains.map(gains => gains.name) }
+
+test "a grid adds a set for each pair, after those that are listed" {
+  parts = `"grid": { "kp": [2.0, 0.50], "ki": [0, 0.3] }, "gains": [{ "name": "firm", "kp": 1 }]`
+  expect parse(ending_with(parts)).gains == [
+    Gains { name: "firm", kp: 1.0, ki: 0.0 },
+    Gains { name: "2/0", kp: 2.0, ki: 0.0 },
+    Gains { name: "2/0.3", kp: 2.0, ki: 0.3 },
+    Gains { name: "0.5/0", kp: 0.5, ki: 0.0 },
+    Gains { name: "0.5/0.3", kp: 0.5, ki: 0.3 },
+  ]
+}
+
+test "a grid needs no ki, and only with a grid may the gains be empty or left out" {
+  expect names_with(`"grid": { "kp": [1, 1e6] }`) == ["1/0", "1000000/0"]
+  expect names_with(`"grid": { "kp": [1] }, "gains": []`) == ["1/0"]
+  expect names_with(`"seed": 1`) fails Invalid { message: `"gains": is needed` }
+}
+
+fn refusal_of(part: Str) -> Text { refusal(`"gains"`, part + `, "gains"`) }
+
+test refusal_of {
+  `"grid": {}`                         => `"grid.kp": is needed`
+  `"grid": { "kp": [] }`               => `"grid.kp": can't be empty`
+  `"grid": { "kp": [1], "ki": [] }`    => `"grid.ki": can't be empty`
+  `"grid": { "kp": [1, -1] }`          => `"grid.kp[1]": must be from 0 to 1000000`
+  `"grid": { "kp": [1], "ki": [1e7] }` => `"grid.ki[0]": must be from 0 to 1000000`
+  `"grid": { "kp": [2, 2.0] }`         => `"gains" has "2/0" twice`
+  `"grid": { "kp": [0, -0.0] }`        => `"gains" has "0/0" twice`
+}
+
+test "a listed set can't have the name of one in the grid" {
+  expect names_with(`"grid": { "kp": [2] }, "gains": [{ "name": "2/0", "kp": 1 }]`) fails Invalid {
+    message: `"gains" has "2/0" twice`,
+  }
+}
+
 test "a damaged file is read or refused, and never crashes" (position: u16, new_byte: u8?) {
   var source = copy example
   at = Int(position) % source.size
