@@ -87,6 +87,7 @@ its unit, and one that isn't listed here is refused. Those with no default are r
 | `television.pauses` | none | a list of `{"at_s": …, "for_s": …}` |
 | `speakers`, `gains` | | lists, of at least one each. With a grid, `gains` may be empty or left out |
 | `grid.kp`, `grid.ki` | no grid; `ki` is `[0]` | lists, of at least one number each |
+| `targets` | none | one or more of the targets below |
 
 A grid adds a set of gains for each pair, after those in `gains`, and every command treats them like
 any other. `{"kp": [0.5, 2], "ki": [0, 0.3]}` adds `0.5/0`, `0.5/0.3`, `2/0` and `2/0.3`. No two sets
@@ -111,6 +112,9 @@ Both `limits` cover the correction alone, and not the clock's own drift. So a sp
 | | `outages` | none | times when everything is lost, written like pauses |
 | set of gains | `name`, `kp` | | an error of 1 ms asks for `kp` × 1000 ppm |
 | | `ki` | 0 | and for `ki` × 1000 ppm more each second |
+| targets | `lock_s`, `mute_s` | no limit | the most time to lock, and the longest mute, that any one run may have |
+| | `disagreement_ms`, `offset_ms` | no limit | the same for the worst of each, and not the rms |
+| | `lost_locks`, `missing_ms` | no limit | the same for the totals over the speakers |
 
 ## What's proved, and what's tested
 These are proved of every step of a speaker, for every input, unless the step panics:

@@ -307,3 +307,29 @@ test "every command treats a grid's sets like those that are listed" with scenar
     expect listed.exit_code == 0 and run_command(command, input: grid) == listed
   })
 }
+
+const grid_details = """
+  2/0.3 (kp 2, ki 0.3): 2 speakers for 30 s, seed 1
+
+           time to  longest   offset                peak   lost    empty  missing     lowest
+  speaker   lock s   mute s  mean ms    rms  worst   ppm  locks  buffers       ms  buffer ms
+  left        2.77     0.00    0.015  0.025  0.093   128      0        0    0.000     89.917
+  right       2.79     0.00   -0.014  0.021  0.073   103      0        0    0.000     90.021
+
+             samples                               dropped  for lack   by a
+  speaker  delivered  consumed  dropped  buffered  as late   of room   jump
+  left       1439040   1403040    31680      4320        0         0  31680
+  right      1439040   1402560    32159      4321        0         0  32159
+
+  """
+
+test "targets don't affect compare, show or trace, even if they're missed" with scenarios {
+  grid = `"grid": { "kp": [0.5, 2.0], "ki": [0.3] }`
+  input = two_speeds_with(grid + `, "targets": { "lock_s": 1 }`)
+  with_tool(() => {
+    expect run_command("show - 2/0.3", input) == CommandResult { stdout: grid_details }
+    for command in ["compare -", "trace - 2/0.3"] {
+      expect run_command(command, input) == run_command(command, input: two_speeds_with(grid))
+    }
+  })
+}

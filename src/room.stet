@@ -7,6 +7,7 @@ import ./gate { LockRule }
 import ./network { Conditions }
 import ./schedule { Period }
 import ./stream { Stream }
+import ./targets { Targets }
 import ./units { Name, PositiveMilliseconds, PositiveSeconds, Seconds }
 
 pub data TelevisionPlan { clock: Drift = Drift {}, pauses: List<Period> = [] }
@@ -49,6 +50,7 @@ pub data Room {
   speakers: List<SpeakerPlan>,
   gains: List<Gains> = [],
   grid: Grid? = none,  // `parse` moves its sets to the end of `gains`
+  targets: Targets? = none,
 }
 
 pub Room is Json {
@@ -60,8 +62,16 @@ pub data Invalid { message: Text }
 
 // Reading is strict, since a misspelled name would otherwise be a drift or a loss of zero.
 pub fn parse(source: [u8]) -> Room {
-  var room = decode(source) catch e { fail Invalid { message: "{e}" } }
-  if room.grid.take() is some(grid) { room.gains.append(grid.sets()) }
+  read_checked(source) catch json.Error(e) { fail Invalid { message: "{e}" } }
+}
+
+fn read_checked(source: [u8]) -> Room {
+  var room = json.decode_strict<Room>(source)
+  if room.grid.take() is some(grid) {
+    room.gains.append(grid.sets())
+  } else if room.gains.is_empty() {
+    _ = json.parse(source).at("gains").items()  // This fails if they were left out.
+  }
 
   check_names("speakers", room.speakers.map(speaker => speaker.name))
   check_names("gains", room.gains.map(gains => gains.name))
@@ -70,16 +80,19 @@ pub fn parse(source: [u8]) -> Room {
     fail Invalid { message: "the run ends before {json.quote(absent.name)} joins" }
   }
 
+  if room.targets is some(targets) { check_targets(targets, source) }
   room
 }
 
-fn decode(source: [u8]) -> Room {
-  room = json.decode_strict<Room>(source)
+fn check_targets(targets: Targets, source: [u8]) {
+  if targets == Targets {} { fail Invalid { message: "\"targets\" can't be empty" } }
 
-  // Only a grid lets the gains be left out, and `items` fails if they are.
-  if room.gains.is_empty() and room.grid is none { _ = json.parse(source).at("gains").items() }
-
-  room
+  // A time is read to the microsecond, so one that's just below zero would pass for zero.
+  for target in json.parse(source).at("targets").entries() {
+    if target.value.as_float() is some(most) and most < 0.0 {
+      fail Invalid { message: "\"targets.{target.name}\": can't be negative" }
+    }
+  }
 }
 
 pub fn Room.gains_named(self, name: Str) -> Gains {

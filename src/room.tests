@@ -81,6 +81,38 @@ test "a listed set can't have the name of one in the grid" {
   }
 }
 
+test "targets are read in their units, and may be zero or longer than any run" {
+  times = `"lock_s": 2.79, "mute_s": 1e9, "disagreement_ms": 0.222, "offset_ms": 0.1239`
+  parts = `"grid": { "kp": [1] }, "targets": { ` + times + `, "lost_locks": 3, "missing_ms": 0 }`
+  expect parse(ending_with(parts)).targets == Targets {
+    lock: 2790ms,
+    mute: 1_000_000_000s,
+    disagreement: 222us,
+    offset: 123us,
+    lost_locks: 3,
+    missing: 0s,
+  }
+}
+
+test "a target can be alone or zero, but not negative, however slightly" {
+  name = each("lock_s", "mute_s", "disagreement_ms", "offset_ms", "lost_locks", "missing_ms")
+  expect refusal_of("\"targets\": \{ \"{name}\": 0 }") == "accepted"
+
+  for below in ["-1", if name == "lost_locks" { "-9" } else { "-0.0000001" }] {
+    expect refusal_of("\"targets\": \{ \"{name}\": {below} }")
+      == "\"targets.{name}\": can't be negative"
+  }
+}
+
+test "targets that are empty, unknown or not whole are refused" {
+  expect refusal_of(`"targets": {}`) == `"targets" can't be empty`
+  expect refusal_of(`"targets": { "lock_s": null }`) == `"targets" can't be empty`
+  expect refusal_of(`"targets": { "lock_s": 1, "peak_ppm": 1 }`)
+    == `"targets": line 43: the name at column 29 isn't allowed here`
+  expect refusal_of(`"targets": { "lost_locks": 0.5 }`)
+    == `"targets.lost_locks": must be a whole number`
+}
+
 test "a damaged file is read or refused, and never crashes" (position: u16, new_byte: u8?) {
   var source = copy example
   at = Int(position) % source.size
