@@ -26,18 +26,19 @@ pub fn comparison(room: Room, runs: Runs, trials: [Trial]) -> Text {
   for trial in trials {
     score = trial.score
     speakers = score.speakers
+    figures = score.figures(room.stream)
     rows.push([
       trial.gains.name,
-      lock_time(score.time_to_lock()),
-      seconds(speakers.map(speaker => speaker.longest_mute).max()),
+      lock_time(figures.lock),
+      seconds(figures.mute),
       milliseconds(score.disagreement.rms()),
-      milliseconds(score.disagreement.worst),
+      milliseconds(figures.disagreement),
       milliseconds(score.offset.rms()),
-      milliseconds(score.offset.worst),
+      milliseconds(figures.offset),
       ppm(speakers.map(speaker => speaker.peak_correction_ppm).max()),
-      "{score.lost_locks()}",
+      "{figures.lost_locks}",
       "{speakers.sum(speaker => speaker.empty_buffers)}",
-      milliseconds(room.stream.length(F64(speakers.sum(speaker => speaker.missing)))),
+      milliseconds(figures.missing),
     ])
   }
 

@@ -3,6 +3,7 @@ import ./buffer { Buffer }
 import ./controller { Gains }
 import ./room { Room }
 import ./simulation { Frame, Reading }
+import ./stream { Stream }
 import ./units
 
 // A summary of many errors. Each figure is none until there's been one.
@@ -145,8 +146,31 @@ pub fn Score.strays(self) -> Int { @speakers.sum(speaker => speaker.strays) }
 
 pub fn Score.total_unmuted(self) -> Int { @unmuted_steps.sum() }
 
-// How one set of gains did.
-pub data Trial { gains: Gains, score: Score }
+// The figures that can have a target.
+pub data Figures {
+  lock: Duration? = 0s,  // none if a speaker never locked
+  mute: Duration = 0s,
+  disagreement: Duration? = none,  // the worst, or none if two speakers were never heard together
+  offset: Duration? = none,        // the worst, or none if no speaker was heard
+  lost_locks: Int = 0,
+  missing: Duration = 0s,
+}
+
+pub fn Score.figures(self, stream: Stream) -> Figures {
+  Figures {
+    lock: @time_to_lock(),
+    mute: @speakers.map(speaker => speaker.longest_mute).max() else 0s,
+    disagreement: @disagreement.worst,
+    offset: @offset.worst,
+    lost_locks: @lost_locks(),
+    missing: stream.length(F64(@speakers.sum(speaker => speaker.missing))),
+  }
+}
+
+pub data Run { seed: u64, figures: Figures }
+
+// How one set of gains did, over all its runs and in each.
+pub data Trial { gains: Gains, score: Score, runs: List<Run> = [] }
 
 pub type Runs = Int where it >= 1, "must be at least 1"
 
@@ -159,11 +183,13 @@ pub fn one_run(room: Room, gains: Gains) -> (Score, List<Buffer>) {
 
 // Pools several runs, with the seeds that count up from the room's.
 pub fn trial(room: Room, gains: Gains, runs: Runs = 1) -> Trial {
-  var pooled = Score(0), seeded = copy room
+  var pooled = Score(0), each_run = List<Run>(), seeded = copy room
   for _ in 0..runs {
-    pooled.merge(one_run(seeded, gains).0)
+    (score, _) = one_run(seeded, gains)
+    pooled.merge(score)
+    each_run.push(Run { seed: seeded.seed, figures: score.figures(room.stream) })
     seeded.seed = seeded.seed +% 1
   }
 
-  Trial { gains, score: pooled }
+  Trial { gains, score: pooled, runs: each_run }
 }

@@ -163,3 +163,16 @@ test "each run takes the next seed" {
   alone = [room.seed, 0].map(seed => one_run(Room { ..room, seed }, rooms.firm()).0.speakers[0])
   expect trial(room, rooms.firm(), 2).score.speakers == alone and alone[0] != alone[1]
 }
+
+test "a trial keeps each run's own figures, which its seed reproduces" {
+  network = Conditions { jitter: 1ms, audio_loss_percent: 5.0 }
+  speakers = List.filled(2, SpeakerPlan { ..rooms.perfect(), network })
+  room = Room { ..rooms.with_speakers(speakers), duration: 10s, seed: u64.max_value() }
+  runs = trial(room, rooms.firm(), 3).runs
+  expect runs.map(run => run.seed) == [u64.max_value(), 0, 1]
+  expect runs[0].figures != runs[1].figures
+  for run in runs {
+    expect run.figures
+      == one_run(Room { ..room, seed: run.seed }, rooms.firm()).0.figures(room.stream)
+  }
+}
