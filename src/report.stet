@@ -3,6 +3,7 @@ import printf
 import unicode
 import ./buffer { Buffer }
 import ./controller { Gains }
+import ./muting
 import ./room { Room }
 import ./score { Runs, Score, Trial }
 import ./units
@@ -113,61 +114,25 @@ fn heading(room: Room, runs: Runs) -> Text {
   "{speakers} for {room.duration.float_seconds()} s, {seeds} {room.seed}"
 }
 
-// It kept each speaker unmuted for at least nine tenths as long as the rival did.
-spec fn keeps_up_with(score: Score, rival: Score) -> Bool {
-  every at in 0..rival.unmuted_steps.size {
-    at < score.unmuted_steps.size and 10 * score.unmuted_steps[at] >= 9 * rival.unmuted_steps[at]
-  }
-}
-
-fn is_heard_far_more(rival: Score, score: Score) -> Bool {
-  claim result == not keeps_up_with(score, rival)
-
-  for at, steps in rival.unmuted_steps {
-    if 10 * score.unmuted_steps[at] < 9 * steps { return true }
-  }
-
-  false
-}
-
-// A muted speaker has no lock to lose, so straying less only counts if it was heard for as long.
-fn is_steadier(rival: Score, score: Score) -> Bool {
-  rival.strays() < score.strays() and rival.total_unmuted() >= score.total_unmuted()
-}
-
-// A muted speaker has no offset, so gains could look good just by keeping speakers quiet.
-fn contenders(locked: [Trial]) -> List<Trial> {
-  claim every trial in result {
-    every rival in locked { keeps_up_with(trial.score, rival.score) }
-  }
-
-  heard =
-    locked.filter(trial => not locked.any(rival => is_heard_far_more(rival.score, trial.score)))
-  heard.filter(trial => not heard.any(rival => is_steadier(rival.score, trial.score)))
-}
-
 fn verdict(trials: [Trial]) -> Text {
   // No gains can win a title by keeping a speaker quiet.
   claim before best(_, candidates, _) {
     every candidate in candidates {
       every rival in trials {
         if rival.score.speakers.all(speaker => speaker.time_to_lock is not none) {
-          keeps_up_with(candidate.score, rival.score)
+          muting.keeps_up_with(candidate.score, rival.score)
         }
       }
     }
   }
 
-  locked = trials.filter(trial => trial.score.time_to_lock() is not none)
-  if locked.is_empty() { return "No gains locked every speaker.\n" }
+  muting.Field { kept, left_out } = muting.sort_out(trials)
+  if kept.is_empty() and left_out.is_empty() { return "No gains locked every speaker.\n" }
 
-  field = contenders(locked)
   var text = "Of the gains that locked every speaker:\n"
-  text.add(best("quickest to lock:      ", field, score => score.time_to_lock()))
-  text.add(best("closest together:      ", field, score => score.disagreement.rms()))
-  text.add(best("closest to the picture:", field, score => score.offset.rms()))
-
-  left_out = locked.filter(trial => not field.any(kept => kept.gains.name == trial.gains.name))
+  text.add(best("quickest to lock:      ", kept, score => score.time_to_lock()))
+  text.add(best("closest together:      ", kept, score => score.disagreement.rms()))
+  text.add(best("closest to the picture:", kept, score => score.offset.rms()))
   text + naming("left out for muting:   ", left_out)
 }
 

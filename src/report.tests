@@ -1,6 +1,7 @@
 import ./buffer { Span }
 import ./clock { Drift }
 import ./gate { LockRule }
+import ./muting
 import ./network { Conditions }
 import ./room { SpeakerPlan, TelevisionPlan }
 import ./rooms
@@ -60,7 +61,7 @@ test "gains that let a speaker stray are left out, and not those that lose it to
   scores = room.gains.map(gains => score.trial(room, gains).score)
   expect scores[0].lost_locks() == 1 and scores[0].strays() == 0
   expect scores[1].strays() == scores[1].lost_locks() - 1
-  expect not is_heard_far_more(scores[0], scores[1])
+  expect not muting.is_heard_far_more(scores[0], scores[1])
   expect verdict_on(room).lines()[1..] == [
     "  quickest to lock:       firm",
     "  closest to the picture: firm",
