@@ -1,6 +1,7 @@
 // What a product asks of its gains. Each target is the most that's allowed in any one run.
 import json { Json }
 import time
+import ./score { Figures, Run }
 
 pub type MostSeconds = time.Seconds where it >= 0s, "can't be negative"
 pub type MostMilliseconds = time.Milliseconds where it >= 0s, "can't be negative"
@@ -21,4 +22,65 @@ pub Targets is Json {
   disagreement as "disagreement_ms"
   offset as "offset_ms"
   missing as "missing_ms"
+}
+
+// Which figures are over their targets. Never locking is a miss even with no target.
+pub data Misses {
+  lock: Bool = false,
+  mute: Bool = false,
+  disagreement: Bool = false,
+  offset: Bool = false,
+  lost_locks: Bool = false,
+  missing: Bool = false,
+}
+
+pub fn Targets.misses(self, figures: Figures) -> Misses {
+  Misses {
+    lock: figures.lock is none or is_over(figures.lock, @lock),
+    mute: is_over(figures.mute, @mute),
+    disagreement: is_over(figures.disagreement, @disagreement),
+    offset: is_over(figures.offset, @offset),
+    lost_locks: @lost_locks is some(most) and figures.lost_locks > most,
+    missing: is_over(figures.missing, @missing),
+  }
+}
+
+fn is_over(figure: Duration?, target: Duration?) -> Bool {
+  figure is some(time) and target is some(most) and time > most
+}
+
+pub fn Targets.passes(self, run: Run) -> Bool { @misses(run.figures) == Misses {} }
+
+// How some runs did against the targets.
+pub data Tally {
+  passed: Size,
+  first_failed: u64?,  // its seed
+  worst: Figures,      // each figure's, in any one run
+}
+
+pub fn Targets.tally(self, runs: [Run]) -> Tally {
+  var worst = Figures {}
+  for run in runs { worst = worse_of(worst, run.figures) }
+
+  Tally {
+    passed: runs.count(run => @passes(run)),
+    first_failed: runs.first_where(run => not @passes(run))?.seed,
+    worst,
+  }
+}
+
+fn worse_of(a: Figures, b: Figures) -> Figures {
+  Figures {
+    lock: if a.lock is none or b.lock is none { none } else { longer(a.lock, b.lock) },
+    mute: max(a.mute, b.mute),
+    disagreement: longer(a.disagreement, b.disagreement),
+    offset: longer(a.offset, b.offset),
+    lost_locks: max(a.lost_locks, b.lost_locks),
+    missing: max(a.missing, b.missing),
+  }
+}
+
+fn longer(a: Duration?, b: Duration?) -> Duration? {
+  first = a else return b
+  max(first, b else first)
 }
