@@ -1,0 +1,75 @@
+import ./clock { Drift }
+import ./network { Conditions }
+import ./room { SpeakerPlan }
+import ./rooms
+import ./score { Figures, Run, Score, Second, SpeakerScore }
+
+const no_lost_locks = Targets { lost_locks: 0 }
+
+fn named(name: Str) -> Gains { Gains { name, kp: 0.0 } }
+
+// Its one speaker is heard for that many seconds, and it has a run for each count of lost locks.
+fn made_up(name: Str, offset: Duration, heard: Size = 10, lost: [Int] = [0, 0]) -> Trial {
+  seconds = List.filled(heard, Second { is_muted: false, has_estimate: true })
+  runs = lost.map(lost_locks => Run { seed: 1, figures: Figures { lost_locks } })
+  Trial { gains: named(name), score: score.of_seconds(seconds, offset), runs }
+}
+
+test "the lowest rms offset is chosen, and a tie goes to the first listed" {
+  trials = [made_up("far", 101us), made_up("z", -100us), made_up("a", 100us)]
+  expect choose(no_lost_locks, trials) == (named("z"), [])
+}
+
+test "one failed run rules gains out, however close they are" {
+  lucky = made_up("lucky", 1us, lost: each([1, 0, 0], [0, 1, 0], [0, 0, 1]))
+  expect choose(no_lost_locks, [lucky, made_up("sure", 1ms)]) == (named("sure"), [])
+  expect choose(no_lost_locks, [lucky]) == (none, [])
+}
+
+test "gains are left out for muting beside a rival that fails, and only listed if they pass" {
+  quiet = made_up("quiet", 1us, heard: 8)
+  failing = [made_up("loud", 1ms, lost: [1]), made_up("both", 1us, heard: 8, lost: [1])]
+  expect choose(no_lost_locks, [quiet]) == (named("quiet"), [])
+  expect choose(no_lost_locks, [quiet] + failing) == (none, [named("quiet")])
+}
+
+test "gains that stray are left out too, even if the targets allow it" {
+  var straying = made_up("straying", 1us, lost: [1])
+  straying.score.speakers[0].strays = 1
+  expect choose(Targets { lost_locks: 1 }, [straying, made_up("steady", 1ms)])
+    == (named("steady"), [named("straying")])
+}
+
+test "gains with no offset are chosen only if there are no others" {
+  score = Score { speakers: [SpeakerScore { time_to_lock: 0s }], unmuted_steps: [10] }
+  unheard = Trial { ..made_up("unheard", 0s), score }
+  expect choose(no_lost_locks, [unheard, made_up("far", 1s)]) == (named("far"), [])
+  expect choose(no_lost_locks, [unheard]) == (named("unheard"), [])
+}
+
+type FewRuns = Int where 1 <= it <= 3
+
+test "the choice is confirmed just if it also passes on each of the next seeds" (
+  seed: u64,
+  runs: FewRuns,
+) {
+  // Each run misses a packet or two, so some fail and some pass.
+  network = Conditions { audio_loss_percent: 0.5 }
+  plan = SpeakerPlan { ..rooms.perfect(), clock: Drift { cold_ppm: 20.0 }, network }
+  room = Room { ..rooms.with_speakers([plan]), duration: 4s, seed }
+  targets = Targets { missing: 10ms }
+  verdict = decide(room, targets, runs, [score.trial(room, rooms.firm(), runs)])
+
+  seeds = List.filled_by(2 * runs, at => seed +% u64(at))
+  failed = seeds.filter(each_seed => {
+    speaker = score.one_run(Room { ..room, seed: each_seed }, rooms.firm()).0.speakers[0]
+    speaker.time_to_lock is none or speaker.missing > 480
+  })
+
+  expect verdict.is_confirmed() == failed.is_empty()
+  expect (verdict.choice is none) == seeds[..runs].any(each_seed => failed.has(each_seed))
+  if verdict.choice is some(choice) {
+    expect (choice.fresh_seed, choice.fresh.passed) == (seeds[runs], runs - failed.size)
+    expect choice.fresh.first_failed == failed.first()
+  }
+}
