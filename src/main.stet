@@ -6,6 +6,7 @@ import ./report
 import ./room { Room }
 import ./score
 import ./timeseries
+import ./tuning
 
 // Simulates a television and its wireless speakers, each on a clock of its own.
 data Options {
@@ -17,6 +18,7 @@ type Command =
   | compare(room: cli.FileOrDash, CompareOptions)  // compare all of the room's gains
   | show(room: cli.FileOrDash, gains: Text)  // show how each speaker does with the named gains
   | trace(room: cli.FileOrDash, gains: Text, TraceOptions)  // print that run as CSV
+  | tune(room: cli.FileOrDash, TuneOptions)  // find gains that meet the room's targets
 
 data CompareOptions {
   runs: score.Runs = 1,  // pool this many runs, each with the next seed
@@ -26,22 +28,41 @@ data TraceOptions {
   interval: Interval = 100ms,  // the time between rows
 }
 
+data TuneOptions {
+  runs: score.Runs = 10,  // choose by this many runs, and confirm by as many more
+}
+
 type Interval = Duration where it > 0s, "must be above 0"
 
 Options is cli.Cli { command as "COMMAND" }
 CompareOptions is cli.Cli
 TraceOptions is cli.Cli { interval as "--every" }
+TuneOptions is cli.Cli
 
 fn read_room(file: cli.FileOrDash, seed: u64?) -> Room {
   read = room.parse(io.reader_or_stdin(file.path()).read_all())
   Room { ..read, seed: seed else read.seed }
 }
 
-fn run(options: Options) {
+fn try_all_gains(plan: Room, runs: score.Runs) -> List<score.Trial> {
+  cores.map(plan.gains, gains => score.trial(plan, gains, runs))
+}
+
+// Returns the exit code.
+fn tune(plan: Room, runs: score.Runs) -> u8 {
+  targets = plan.targets else fail room.Invalid { message: "tune needs a room with \"targets\"" }
+  trials = try_all_gains(plan, runs)
+  verdict = tuning.decide(plan, targets, runs, trials)
+  io.with_stdout(add => add(report.against_targets(plan, targets, runs, trials, verdict)))
+  if verdict.is_confirmed() { 0 } else { 3 }
+}
+
+// Returns the exit code.
+fn run(options: Options) -> u8 {
   match options.command {
     :compare(file, comparing) => {
       plan = read_room(file, options.seed)
-      trials = cores.map(plan.gains, gains => score.trial(plan, gains, comparing.runs))
+      trials = try_all_gains(plan, comparing.runs)
       io.with_stdout(add => add(report.comparison(plan, comparing.runs, trials)))
     }
     :show(file, name) => {
@@ -55,17 +76,18 @@ fn run(options: Options) {
       gains = plan.gains_named(name)
       io.with_stdout(add => timeseries.write(plan, gains, tracing.interval, add))
     }
+    :tune(file, trying) => return tune(read_room(file, options.seed), trying.runs)
   }
+
+  0
 }
 
 fn main() -> u8 {
   options = cli.read<Options>("lipsync") catch e { return cli.report(e) }
   run(options) catch e {
-    return match e {
+    match e {
       room.Invalid(invalid) => io.report(1, "lipsync: {system.unquoted_line(invalid.message)}")
       io.Error(reason) => io.report(2, "lipsync: {reason}")
     }
   }
-
-  0
 }

@@ -333,3 +333,165 @@ test "targets don't affect compare, show or trace, even if they're missed" with 
     }
   })
 }
+
+const confirmed = """
+  2 speakers for 30 s, 10 runs from seed 1
+
+             runs   first  time to  longest  disagreement    offset   lost  missing  offset
+  gains    passed  failed   lock s   mute s      worst ms  worst ms  locks       ms  rms ms
+  quick        10       -     2.79     0.00         0.222     0.124      0    0.000   0.031
+  0/0           0       1   *never     0.00             -         -      0    0.000       -
+  0/0.3         0       1   *never     0.00             -     0.172      0    0.000   0.122
+  0.5/0         0       1   *never     0.00             -         -      0    0.000       -
+  0.5/0.3       0       1    *6.95     0.00         0.053     0.122      0    0.000   0.027
+  2/0          10       -     2.79     0.00         0.169     0.094      0    0.000   0.048
+  2/0.3        10       -     2.79     0.00         0.166     0.093      0    0.000   0.023
+
+  Chosen: 2/0.3
+  Confirmed: passed 10 of 10 fresh runs from seed 11.
+
+  """
+
+const quick_gains = `"gains": [{ "name": "quick", "kp": 1, "ki": 0.3 }], `
+
+test "tune chooses the closest of the gains that pass ten runs, and confirms it" with scenarios {
+  grid = `"grid": { "kp": [0, 0.5, 2], "ki": [0, 0.3] }, `
+  targets = `"targets": { "lock_s": 5, "disagreement_ms": 0.25 }`
+  input = two_speeds_with(quick_gains + grid + targets)
+  with_tool(() => {
+    expect run_command("tune -", input) == CommandResult { stdout: confirmed }
+  })
+}
+
+const tied = """
+  2 speakers for 30 s, seed 1
+
+           runs   first  time to  longest  disagreement    offset   lost  missing  offset
+  gains  passed  failed   lock s   mute s      worst ms  worst ms  locks       ms  rms ms
+  quick       1       -     2.79     0.00         0.222     0.124      0    0.000   0.031
+  1/0.3       1       -     2.79     0.00         0.222     0.124      0    0.000   0.031
+
+  Chosen: quick
+  Confirmed: passed 1 of 1 fresh runs from seed 2.
+
+  """
+
+test "figures that equal their targets pass, and the first of two equal sets wins" with scenarios {
+  grid = `"grid": { "kp": [1], "ki": [0.3] }, `
+  times = `"lock_s": 2.79, "mute_s": 0, "disagreement_ms": 0.222, "offset_ms": 0.124`
+  targets = `"targets": { ` + times + `, "lost_locks": 0, "missing_ms": 0 }`
+  input = two_speeds_with(quick_gains + grid + targets)
+  with_tool(() => {
+    expect run_command("tune - --runs 1", input) == CommandResult { stdout: tied }
+  })
+}
+
+const none_passed = """
+  2 speakers for 30 s, 3 runs from seed 1
+
+           runs   first  time to  longest  disagreement    offset   lost  missing  offset
+  gains  passed  failed   lock s   mute s      worst ms  worst ms  locks       ms  rms ms
+  quick       0       1     2.79    *2.50         0.222    *0.124      1  *40.000   0.032
+  0/0         0       1   *never     0.00             -         -      0    0.000       -
+
+  No gains passed every run.
+
+  """
+
+test "tune stars what's over its target, and counts losses run by run" with scenarios {
+  targets = `"targets": { "mute_s": 2, "offset_ms": 0.123, "lost_locks": 1, "missing_ms": 20 }`
+  input = two_speeds_with(quick_gains + `"grid": { "kp": [0] }, ` + targets)
+    .replace(`"left",`, `"left", "network": { "outages": [{ "at_s": 15, "for_s": 0.5 }] },`)
+    .replace(`"right",`, `"right", "network": { "outages": [{ "at_s": 20, "for_s": 0.03 }] },`)
+  with_tool(() => {
+    expect run_command("tune - --runs 3", input)
+      == CommandResult { exit_code: 3, stdout: none_passed }
+  })
+}
+
+const one_left = """
+  2 speakers for 30 s, 2 runs from seed 1
+
+           runs   first  time to  longest  disagreement    offset   lost  missing  offset
+  gains  passed  failed   lock s   mute s      worst ms  worst ms  locks       ms  rms ms
+  slow        2       -    10.64     0.00         0.071     0.044      0    0.000   0.019
+  quick       2       -     2.79     0.00         0.222     0.124      0    0.000   0.031
+
+  Left out for muting: slow
+  Chosen: quick
+  Confirmed: passed 2 of 2 fresh runs from seed 3.
+
+  """
+
+const none_left = """
+  2 speakers for 30 s, 2 runs from seed 1
+
+           runs   first  time to  longest  disagreement    offset   lost  missing  offset
+  gains  passed  failed   lock s   mute s      worst ms  worst ms  locks       ms  rms ms
+  slow        2       -    10.64     0.00         0.071     0.044      0    0.000   0.019
+  quick       0       1     2.79     0.00         0.222    *0.124      0    0.000   0.031
+
+  Left out for muting: slow
+  No gains are left to choose from.
+
+  """
+
+test "tune never chooses gains that are left out for muting" with scenarios {
+  (target, expected) = each(
+    (`"lock_s": 15`, CommandResult { stdout: one_left }),
+    (`"offset_ms": 0.1`, CommandResult { exit_code: 3, stdout: none_left }),
+  )
+
+  sets = `{ "name": "slow", "kp": 0.3, "ki": 0.1 }, { "name": "quick", "kp": 1, "ki": 0.3 }`
+  input = two_speeds_with("\"gains\": [{sets}], \"targets\": \{ {target} }")
+  with_tool(() => { expect run_command("tune - --runs 2", input) == expected })
+}
+
+const jittery_rear = """
+  \{
+    "duration_s": 60,
+    "stream": \{ "lead_ms": 100 },
+    "limits": \{ "max_correction_ppm": 300, "max_slew_ppm_per_s": 100 },
+    "lock": \{ "tolerance_ms": 0.25, "hold_s": 1, "resync_ms": 3 },
+    "speakers": [\{
+      "name": "rear",
+      "buffer_ms": 200,
+      "clock": \{ "cold_ppm": -70 },
+      "network": \{ "delay_ms": 4, "jitter_ms": 2, "timing_loss_percent": 10 }
+    }],
+    "grid": \{ "kp": [0.2, 0.5, 1], "ki": [0.05] },
+    "targets": \{ "lock_s": 5, "disagreement_ms": 0 }
+  }
+  """
+
+const not_confirmed = """
+  1 speaker for 60 s, 4 runs from seed 43
+
+              runs   first  time to  longest  disagreement    offset   lost  missing  offset
+  gains     passed  failed   lock s   mute s      worst ms  worst ms  locks       ms  rms ms
+  0.2/0.05       3      45    *9.28     0.00             -     0.611      0    0.000   0.169
+  0.5/0.05       4       -     4.54     0.00             -     0.549      0    0.000   0.141
+  1/0.05         4       -     4.51     0.00             -     0.613      0    0.000   0.146
+
+  Chosen: 0.5/0.05
+  Not confirmed: passed 2 of 4 fresh runs from seed 47, and first failed at seed 49.
+
+  """
+
+test "a choice that fails a fresh run isn't confirmed, and no other is tried" with scenarios {
+  with_tool(() => {
+    expect run_command("tune - --runs 4 --seed 43", input: jittery_rear)
+      == CommandResult { exit_code: 3, stdout: not_confirmed }
+    expect run_command("show - 0.2/0.05 --seed 45", input: jittery_rear).stdout
+      .lines()[4]
+      .starts_with("rear        9.28")
+  })
+}
+
+test "tune exits with 1 for a room with no targets, and with 2 for no runs" with scenarios {
+  with_tool(() => {
+    expect run_command("tune -", input: two_speeds)
+      == CommandResult { exit_code: 1, stderr: "lipsync: tune needs a room with \"targets\"\n" }
+    expect run_command("tune - --runs 0", input: jittery_rear).exit_code == 2
+  })
+}

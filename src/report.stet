@@ -6,6 +6,8 @@ import ./controller { Gains }
 import ./muting
 import ./room { Room }
 import ./score { Runs, Score, Trial }
+import ./targets { Targets }
+import ./tuning { Choice, Verdict }
 import ./units
 
 // One row for each set of gains, and then the best by each measure.
@@ -44,6 +46,77 @@ pub fn comparison(room: Room, runs: Runs, trials: [Trial]) -> Text {
   }
 
   "{heading(room, runs)}\n\n{aligned(rows)}\n{verdict(trials)}"
+}
+
+// One row for each set of gains, with a star on what misses a target, and then the verdict.
+pub fn against_targets(
+  room: Room,
+  targets: Targets,
+  runs: Runs,
+  trials: [Trial],
+  decided: Verdict,
+) -> Text {
+  var rows = header([
+    ("", "gains"),
+    ("runs", "passed"),
+    ("first", "failed"),
+    ("time to", "lock s"),
+    ("longest", "mute s"),
+    ("disagreement", "worst ms"),
+    ("offset", "worst ms"),
+    ("lost", "locks"),
+    ("missing", "ms"),
+    ("offset", "rms ms"),
+  ])
+
+  for trial in trials {
+    tally = targets.tally(trial.runs)
+    worst = tally.worst
+    misses = targets.misses(worst)
+    rows.push([
+      trial.gains.name,
+      "{tally.passed}",
+      tally.first_failed.map(seed => "{seed}") else "-",
+      starred(misses.lock, lock_time(worst.lock)),
+      starred(misses.mute, seconds(worst.mute)),
+      starred(misses.disagreement, milliseconds(worst.disagreement)),
+      starred(misses.offset, milliseconds(worst.offset)),
+      starred(misses.lost_locks, "{worst.lost_locks}"),
+      starred(misses.missing, milliseconds(worst.missing)),
+      milliseconds(trial.score.offset.rms()),
+    ])
+  }
+
+  lines = tuning_verdict(decided, runs).map(line => "{printf.replace_control_chars(line)}\n")
+  "{heading(room, runs)}\n\n{aligned(rows)}\n{lines.join("")}"
+}
+
+fn starred(is_missed: Bool, figure: Str) -> Text {
+  if is_missed { "*{figure}" } else { figure }
+}
+
+fn tuning_verdict(decided: Verdict, runs: Runs) -> List<Text> {
+  var lines = List<Text>()
+  if not decided.left_out.is_empty() {
+    lines.push("Left out for muting: {decided.left_out.map(gains => gains.name).join(", ")}")
+  }
+
+  if decided.choice is some(choice) {
+    lines.push("Chosen: {choice.gains.name}")
+    lines.push(confirmation(choice, runs))
+  } else if decided.left_out.is_empty() {
+    lines.push("No gains passed every run.")
+  } else {
+    lines.push("No gains are left to choose from.")
+  }
+
+  lines
+}
+
+fn confirmation(choice: Choice, runs: Runs) -> Text {
+  passed = "passed {choice.fresh.passed} of {runs} fresh runs from seed {choice.fresh_seed}"
+  seed = choice.fresh.first_failed else return "Confirmed: {passed}."
+  "Not confirmed: {passed}, and first failed at seed {seed}."
 }
 
 // How each speaker did with one set of gains, and what became of its samples.

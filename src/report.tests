@@ -6,7 +6,7 @@ import ./network { Conditions }
 import ./room { SpeakerPlan, TelevisionPlan }
 import ./rooms
 import ./schedule { Period }
-import ./score { Second, SpeakerScore }
+import ./score { Figures, Run, Second, SpeakerScore }
 
 fn made_up(name: Str, time_to_lock: Duration?, lost_locks: Size = 0) -> Trial {
   score = Score { speakers: [SpeakerScore { time_to_lock, lost_locks, strays: lost_locks }] }
@@ -252,4 +252,39 @@ test "each figure is printed in its own column" {
   _ = buffer.play(5)
   buffer.receive(Span { first: 0, end: 2 })
   expect cells(ledger(room, [buffer]), 2) == "speaker 25 5 9 11 2 3 4"
+}
+
+test "each figure that misses its target is starred in its own column" {
+  (targets, row) = each(
+    (Targets { lock: 0s }, "firm 0 7 *1.00 2.00 3.000 4.000 5 6.000 -"),
+    (Targets { mute: 0s }, "firm 0 7 1.00 *2.00 3.000 4.000 5 6.000 -"),
+    (Targets { disagreement: 0s }, "firm 0 7 1.00 2.00 *3.000 4.000 5 6.000 -"),
+    (Targets { offset: 0s }, "firm 0 7 1.00 2.00 3.000 *4.000 5 6.000 -"),
+    (Targets { lost_locks: 0 }, "firm 0 7 1.00 2.00 3.000 4.000 *5 6.000 -"),
+    (Targets { missing: 0s }, "firm 0 7 1.00 2.00 3.000 4.000 5 *6.000 -"),
+  )
+
+  figures = Figures {
+    lock: 1s,
+    mute: 2s,
+    disagreement: 3ms,
+    offset: 4ms,
+    lost_locks: 5,
+    missing: 6ms,
+  }
+
+  trial = Trial { ..made_up("firm", 1s), runs: [Run { seed: 7, figures }] }
+  room = rooms.with_speakers([rooms.perfect()])
+  expect cells(
+    against_targets(room, targets, 1, [trial], Verdict { left_out: [], choice: none }),
+    4,
+  ) == row
+}
+
+test "a name can't add a line to tune's verdict" {
+  left_out = ["a", "b\nConfirmed"].map(name => Gains { name, kp: 0.0 })
+  room = rooms.with_speakers([rooms.perfect()])
+  text = against_targets(room, Targets {}, 1, [], Verdict { left_out, choice: none })
+  expect text.lines()[5..]
+    == ["Left out for muting: a, b�Confirmed", "No gains are left to choose from."]
 }
