@@ -50,6 +50,16 @@ fn try_all_gains(plan: Room, runs: score.Runs) -> List<score.Trial> {
 
 // Returns the exit code.
 fn tune(plan: Room, runs: score.Runs) -> u8 {
+  // It exits with 0 only if the chosen gains meet the targets on twice that many seeds in a row.
+  claim if succeeds and result == 0 {
+    last tuning.decide returned verdict
+      and verdict.choice is some(choice)
+      and plan.targets is some(wanted)
+      and every at in 0..2 * runs {
+        wanted.are_met_by(score.figures_on(plan, choice.gains, plan.seed +% u64(at)))
+      }
+  }
+
   targets = plan.targets else fail room.Invalid { message: "tune needs a room with \"targets\"" }
   trials = try_all_gains(plan, runs)
   verdict = tuning.decide(plan, targets, runs, trials)

@@ -38,6 +38,18 @@ fn contenders(locked: [Trial]) -> List<Trial> {
 pub data Field { kept: List<Trial>, left_out: List<Trial> }
 
 pub fn sort_out(trials: [Trial]) -> Field {
+  claim every trial in result.kept {
+    (any given in trials { identical(given, trial) }) and every rival in trials {
+      if rival.score.speakers.all(speaker => speaker.time_to_lock is not none) {
+        keeps_up_with(trial.score, rival.score)
+      }
+    }
+  }
+
+  claim every trial in result.kept {
+    every other in result.left_out { other.gains.name != trial.gains.name }
+  }
+
   locked = trials.filter(trial => trial.score.time_to_lock() is not none)
   kept = contenders(locked)
   left_out = locked.filter(trial => not kept.any(other => other.gains.name == trial.gains.name))

@@ -134,6 +134,9 @@ fn Score.merge(edit self, other: Score) {
 // That of the slowest speaker, or none if one never locked.
 pub fn Score.time_to_lock(self) -> Duration? {
   claim (result is not none) == @speakers.all(speaker => speaker.time_to_lock is not none)
+  claim if result is some(longest) {
+    every speaker in @speakers { speaker.time_to_lock is some(time) and time <= longest }
+  }
 
   var slowest = 0s
   for speaker in @speakers { slowest = max(slowest, try speaker.time_to_lock) }
@@ -157,6 +160,13 @@ pub data Figures {
 }
 
 pub fn Score.figures(self, stream: Stream) -> Figures {
+  // No speaker does worse than the figures say.
+  claim every speaker in @speakers {
+    speaker.longest_mute <= result.mute
+      and speaker.lost_locks <= result.lost_locks
+      and if result.lock is some(slowest) { speaker.time_to_lock is some(time) and time <= slowest }
+  }
+
   Figures {
     lock: @time_to_lock(),
     mute: @speakers.map(speaker => speaker.longest_mute).max() else 0s,
@@ -181,8 +191,18 @@ pub fn one_run(room: Room, gains: Gains) -> (Score, List<Buffer>) {
   (score, buffers)
 }
 
+// The figures of the run that `show` makes with that seed. Only claims and tests call this.
+pub fn figures_on(room: Room, gains: Gains, seed: u64) -> Figures {
+  one_run(Room { ..room, seed }, gains).0.figures(room.stream)
+}
+
 // Pools several runs, with the seeds that count up from the room's.
 pub fn trial(room: Room, gains: Gains, runs: Runs = 1) -> Trial {
+  claim identical(result.gains, gains) and result.runs.size == runs
+  claim every at, run in result.runs {
+    run.seed == room.seed +% u64(at) and run.figures == figures_on(room, gains, run.seed)
+  }
+
   var pooled = Score(0), each_run = List<Run>(), seeded = copy room
   for _ in 0..runs {
     (score, _) = one_run(seeded, gains)

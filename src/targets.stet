@@ -49,7 +49,21 @@ fn is_over(figure: Duration?, target: Duration?) -> Bool {
   figure is some(time) and target is some(most) and time > most
 }
 
-pub fn Targets.passes(self, run: Run) -> Bool { @misses(run.figures) == Misses {} }
+pub spec fn Targets.are_met_by(self, figures: Figures) -> Bool {
+  figures.lock is some(lock)
+    and (if @lock is some(most) { lock <= most })
+    and (if @mute is some(most) { figures.mute <= most })
+    and (if @disagreement is some(most) and figures.disagreement is some(gap) { gap <= most })
+    and (if @offset is some(most) and figures.offset is some(offset) { offset <= most })
+    and (if @lost_locks is some(most) { figures.lost_locks <= most })
+    and (if @missing is some(most) { figures.missing <= most })
+}
+
+pub fn Targets.passes(self, run: Run) -> Bool {
+  claim result == @are_met_by(run.figures)
+
+  @misses(run.figures) == Misses {}
+}
 
 // How some runs did against the targets.
 pub data Tally {
@@ -59,6 +73,8 @@ pub data Tally {
 }
 
 pub fn Targets.tally(self, runs: [Run]) -> Tally {
+  claim (result.first_failed is none) == runs.all(run => @passes(run))
+
   var worst = Figures {}
   for run in runs { worst = worse_of(worst, run.figures) }
 

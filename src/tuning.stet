@@ -20,17 +20,67 @@ pub fn Verdict.is_confirmed(self) -> Bool {
 
 // `trials` are those of all the room's gains, with `runs` runs each.
 pub fn decide(room: Room, targets: Targets, runs: Runs, trials: [Trial]) -> Verdict {
+  claim if result.choice is some(choice) {
+    any trial in trials {
+      identical(trial.gains, choice.gains) and trial.runs.all(run => targets.passes(run))
+    }
+  }
+
+  // Either it meets the targets on each of the next seeds, or it names one on which it doesn't.
+  claim if result.choice is some(choice) and result.is_confirmed() {
+    every at in runs..2 * runs {
+      targets.are_met_by(score.figures_on(room, choice.gains, room.seed +% u64(at)))
+    }
+  }
+
+  claim if result.choice is some(choice) and choice.fresh.first_failed is some(seed) {
+    runs <= seed -% room.seed < 2 * runs
+      and not targets.are_met_by(score.figures_on(room, choice.gains, seed))
+  }
+
   (chosen, left_out) = choose(targets, trials)
   gains = chosen else return Verdict { left_out, choice: none }
 
   // If these fail, no other gains are tried, since that would be choosing by luck again.
   fresh_seed = room.seed +% u64(runs)
   fresh = score.trial(Room { ..room, seed: fresh_seed }, gains, runs)
+  prove every run in fresh.runs { run.figures == score.figures_on(room, gains, run.seed) }
+  prove every at in runs..2 * runs { fresh.runs[at - runs].seed == room.seed +% u64(at) }
+  prove every at in runs..2 * runs {
+    fresh.runs[at - runs].figures == score.figures_on(room, gains, room.seed +% u64(at))
+  }
+
+  prove every at, run in fresh.runs {
+    run.figures == score.figures_on(room, gains, room.seed +% u64(runs + at))
+  }
+
   Verdict { left_out, choice: Choice { gains, fresh_seed, fresh: targets.tally(fresh.runs) } }
 }
 
 // Returns the best gains, and those that passed every run but are left out for muting.
 fn choose(targets: Targets, trials: [Trial]) -> (Gains?, List<Gains>) {
+  // A comparison of the same trials wouldn't list the choice as left out for muting.
+  claim if result.0 is some(chosen) {
+    every trial in muting.sort_out(trials).left_out { trial.gains.name != chosen.name }
+  }
+
+  // The choice passed every run, and didn't win by keeping a speaker quiet.
+  claim if result.0 is some(chosen) {
+    any trial in trials {
+      identical(trial.gains, chosen)
+        and trial.runs.all(run => targets.passes(run))
+        and every rival in trials {
+          if rival.score.speakers.all(speaker => speaker.time_to_lock is not none) {
+            muting.keeps_up_with(trial.score, rival.score)
+          }
+        }
+    }
+  }
+
+  // There's a choice whenever gains that aren't left out passed every run.
+  claim (result.0 is not none)
+    == muting.sort_out(trials).kept.any(trial => trial.runs.all(run => targets.passes(run)))
+
   // Gains that miss a target are still rivals, as they are in a comparison.
   field = muting.sort_out(trials)
   best = passing(targets, field.kept).min_by(rank)?.gains
