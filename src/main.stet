@@ -60,6 +60,12 @@ fn tune(plan: Room, runs: score.Runs) -> u8 {
       }
   }
 
+  // It chooses by all the room's gains, on the runs that a comparison would give them.
+  claim before tuning.decide(_, _, _, tried) {
+    tried.size == plan.gains.size
+      and every at, gains in plan.gains { identical(tried[at], score.trial(plan, gains, runs)) }
+  }
+
   targets = plan.targets else fail room.Invalid { message: "tune needs a room with \"targets\"" }
   trials = try_all_gains(plan, runs)
   verdict = tuning.decide(plan, targets, runs, trials)

@@ -26,6 +26,11 @@ pub fn decide(room: Room, targets: Targets, runs: Runs, trials: [Trial]) -> Verd
     }
   }
 
+  // A comparison of the same trials wouldn't list the choice as left out for muting.
+  claim if result.choice is some(choice) {
+    every trial in muting.sort_out(trials).left_out { trial.gains.name != choice.gains.name }
+  }
+
   // Either it meets the targets on each of the next seeds, or it names one on which it doesn't.
   claim if result.choice is some(choice) and result.is_confirmed() {
     every at in runs..2 * runs {
@@ -59,11 +64,6 @@ pub fn decide(room: Room, targets: Targets, runs: Runs, trials: [Trial]) -> Verd
 
 // Returns the best gains, and those that passed every run but are left out for muting.
 fn choose(targets: Targets, trials: [Trial]) -> (Gains?, List<Gains>) {
-  // A comparison of the same trials wouldn't list the choice as left out for muting.
-  claim if result.0 is some(chosen) {
-    every trial in muting.sort_out(trials).left_out { trial.gains.name != chosen.name }
-  }
-
   // The choice passed every run, and didn't win by keeping a speaker quiet.
   claim if result.0 is some(chosen) {
     any trial in trials {
