@@ -1,7 +1,7 @@
 # lipsync
 
 Simulates a television and its wireless speakers, each on a clock that drifts as it warms up, and
-compares the gains of the feedback that keeps them together.
+compares the gains of the feedback that keeps them together, or finds some that meet your targets.
 
 Each speaker asks the television for the time over a lossy link, and feeds the timestamps to a Kalman
 filter. From that it estimates how far it is from the picture, and a proportional and integral
@@ -63,6 +63,62 @@ samples that a speaker consumed in a step still take up room for that step's pac
 A positive offset means that the sound is early. A room named `-` is read from standard input. The
 exit code is 1 for a mistake in the room or an unknown name of gains, and 2 for a bad command line or
 a file that can't be read or written.
+
+## Finding gains that meet your targets
+[examples/tuning.json](examples/tuning.json) is the same living room, with a grid of gains to try, and
+the most that the product allows in any one run:
+
+    "gains": [{ "name": "firm", "kp": 0.5, "ki": 0.05 }],
+    "grid": { "kp": [0.3, 1, 2], "ki": [0.02, 0.1] },
+    "targets": { "lock_s": 10, "mute_s": 2, "disagreement_ms": 1.2, "offset_ms": 1, "lost_locks": 0 }
+
+`tune` gives every set the runs that `compare` would, 10 unless you say otherwise, and takes `--seed`
+likewise.
+
+    tmp/main tune examples/tuning.json --runs 20
+
+    4 speakers for 600 s, 20 runs from seed 1
+
+                runs   first  time to  longest  disagreement    offset   lost  missing  offset
+    gains     passed  failed   lock s   mute s      worst ms  worst ms  locks       ms  rms ms
+    firm          20       -     9.22     1.04         0.934     0.708      0  240.000   0.073
+    0.3/0.02      15       1   *14.54     1.04         0.876     0.650      0  240.000   0.077
+    0.3/0.1       20       -     9.03     1.04         0.895     0.673      0  240.000   0.074
+    1/0.02        20       -     8.14     1.04         1.022     0.775      0  240.000   0.076
+    1/0.1         20       -     8.14     1.04         1.012     0.783      0  240.000   0.073
+    2/0.02        18       9   *13.90     1.04        *1.216     0.968      0  240.000   0.078
+    2/0.1         18       9   *13.90     1.04        *1.202     0.968      0  240.000   0.075
+
+    Chosen: firm
+    Not confirmed: passed 18 of 20 fresh runs from seed 21, and first failed at seed 29.
+
+A run passes if every speaker locked and no figure is over its target. Times are compared to the
+microsecond, and not as they're printed. Equal passes, and so does a figure that doesn't exist, such as
+one speaker's disagreement. "First failed" is a seed. The last column covers all the runs, and the six
+before it are each the worst of any one run, with a `*` if that misses its target, or is `never`.
+
+Of the sets that passed every run, any that `compare` leaves out for muting are listed and set aside.
+Of the rest, the one with the lowest rms offset is chosen, and a tie goes to the first listed. That set
+alone gets as many fresh runs, on the next seeds, and is confirmed if it passes them all. If it isn't,
+no other is tried, since that would be choosing by luck again. The exit code is 0 for `Confirmed`, and
+3 for any other verdict.
+
+Here "firm" was lucky for 20 runs. To see what went wrong, give `show` the seed that failed:
+
+    tmp/main show examples/tuning.json firm --seed 29
+
+    firm (kp 0.5, ki 0.05): 4 speakers for 600 s, seed 29
+
+               time to  longest   offset                peak   lost    empty  missing     lowest
+    speaker     lock s   mute s  mean ms    rms  worst   ppm  locks  buffers       ms  buffer ms
+    left          1.77     1.03    0.006  0.021  0.123    78      0        0    0.000    139.875
+    right         1.79     1.03   -0.011  0.025  0.108    75      0        0    0.000    139.958
+    subwoofer     3.63     1.03    0.085  0.100  0.282   114      0        0    0.000    129.729
+    rear         19.80     1.04    0.044  0.078  0.228   117      0        0  160.000     39.896
+
+The rear speaker, which has the worst link, took 19.8 s to lock. `trace` with that seed shows why: its
+estimate swings from side to side for a while after it joins. A confirmation only speaks for the seeds
+that were tried, and with 10 runs "firm" is confirmed, so use as many as you have time for.
 
 ## Describing a room
 A room is a JSON file, like [examples/living-room.json](examples/living-room.json). A name ends with
@@ -149,6 +205,16 @@ The verdict is proved to choose each winner only from sets that, by their scores
 unmuted for at least nine tenths as long as each set that locked every speaker. Measuring those times,
 the rule on straying and that no other set is left out are only tested.
 
+These are proved of `tune`, unless it panics:
+- **Confirming.** It exits with 0 only if the gains that it chose locked every speaker and met every
+  target on each of the seeds that chose them, and on as many after those. A fresh seed that it names
+  as failed is one on which they do fail. That goes by each run's figures, and measuring those is only
+  tested.
+- **Choosing.** It chooses by the same runs of all the room's gains as `compare` makes. Its choice is
+  never a set that `compare`'s rule leaves out for muting, and there is a choice whenever a set that
+  the rule keeps passed every run. That it's the one with the lowest rms is only tested, as are the
+  table and the words of the verdict.
+
 The proofs stop at the loop that runs a room. Tests cover that loop from outside, on generated rooms:
 they check the rules above, compare each speaker's true offset with its drift and correction, and
 replay it outside its room, to show that it acted only on what it was given.
@@ -156,5 +222,5 @@ replay it outside its room, to show that it acted only on what it was given.
 Also only tested: that each link and each kind of traffic has luck of its own, that the same file gives
 the same report, the clocks, the filter (against a textbook's), how well the controller steers (against
 control theory), reading a room, the figures in the reports, and which of the remaining sets is named
-best. test/run.sh checks the report that's printed above. Overflow, and that no clock runs backward,
-are checked at run time.
+best. test/run.sh and test/tune.sh check the reports that are printed above. Overflow, and that no
+clock runs backward, are checked at run time.

@@ -13,7 +13,7 @@ diff first second
 
 # The same file always gives the same report, which is the one in README.md.
 "$PROGRAM" compare "$room" --runs 20 > pooled
-sed -n '/^    4 speakers for 600 s/,/closest to the picture/{s/^    //;p;}' "$(dirname "$0")/../README.md" | diff - pooled
+sed -n '/^    4 speakers for 600 s/,/closest to the picture/{s/^    //;p;/closest to the picture/q;}' "$(dirname "$0")/../README.md" | diff - pooled
 
 # With a stricter lock, "ringing" keeps a speaker silent for minutes, so it mustn't win anything.
 sed 's/"lock": {[^}]*}/"lock": { "tolerance_ms": 0.05, "hold_s": 5, "resync_ms": 1 }/' "$room" > strict.json
