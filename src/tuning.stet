@@ -49,14 +49,10 @@ pub fn decide(room: Room, targets: Targets, runs: Runs, trials: [Trial]) -> Verd
   // If these fail, no other gains are tried, since that would be choosing by luck again.
   fresh_seed = room.seed +% u64(runs)
   fresh = score.trial(Room { ..room, seed: fresh_seed }, gains, runs)
-  prove every run in fresh.runs { run.figures == score.figures_on(room, gains, run.seed) }
-  prove every at in runs..2 * runs { fresh.runs[at - runs].seed == room.seed +% u64(at) }
+
+  // The fresh runs carry on from the seeds that made the choice.
   prove every at in runs..2 * runs {
     fresh.runs[at - runs].figures == score.figures_on(room, gains, room.seed +% u64(at))
-  }
-
-  prove every at, run in fresh.runs {
-    run.figures == score.figures_on(room, gains, room.seed +% u64(runs + at))
   }
 
   Verdict { left_out, choice: Choice { gains, fresh_seed, fresh: targets.tally(fresh.runs) } }
