@@ -210,10 +210,10 @@ These are proved of `tune`, unless it panics:
   target on each of the seeds that chose them, and on as many after those. A fresh seed that it names
   as failed is one on which they do fail. That goes by each run's figures, and measuring those is only
   tested.
-- **Choosing.** It chooses by the same runs of all the room's gains as `compare` makes. Its choice is
-  never a set that `compare`'s rule leaves out for muting, and there is a choice whenever a set that
-  the rule keeps passed every run. That it's the one with the lowest rms is only tested, as are the
-  table and the words of the verdict.
+- **Choosing.** It chooses by runs of all the room's gains on the same seeds. Its choice is never a set
+  that's left out for muting, by the rule that it shares with `compare`, and there is a choice whenever
+  a set that the rule keeps passed every run. That it's the one with the lowest rms is only tested, as
+  are the table and the words of the verdict.
 
 The proofs stop at the loop that runs a room. Tests cover that loop from outside, on generated rooms:
 they check the rules above, compare each speaker's true offset with its drift and correction, and

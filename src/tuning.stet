@@ -26,6 +26,10 @@ pub fn decide(room: Room, targets: Targets, runs: Runs, trials: [Trial]) -> Verd
     }
   }
 
+  // There's a choice whenever gains that aren't left out passed every run.
+  claim (result.choice is not none)
+    == muting.sort_out(trials).kept.any(trial => trial.runs.all(run => targets.passes(run)))
+
   // A comparison of the same trials wouldn't list the choice as left out for muting.
   claim if result.choice is some(choice) {
     every trial in muting.sort_out(trials).left_out { trial.gains.name != choice.gains.name }
@@ -72,10 +76,6 @@ fn choose(targets: Targets, trials: [Trial]) -> (Gains?, List<Gains>) {
         }
     }
   }
-
-  // There's a choice whenever gains that aren't left out passed every run.
-  claim (result.0 is not none)
-    == muting.sort_out(trials).kept.any(trial => trial.runs.all(run => targets.passes(run)))
 
   // Gains that miss a target are still rivals, as they are in a comparison.
   field = muting.sort_out(trials)
