@@ -3,8 +3,8 @@
 ## Open questions about the spec
 - Should `tune` choose gains with which no speaker was ever heard? A speaker can be unmuted and have
   only gaps to play, and then it has no offset, which meets any target for it. For now such a set
-  ranks after every set that has an offset, and can be chosen if there's no other. A target for
-  `missing_ms` rules it out.
+  ranks after every set that has an offset, and can be chosen if there's no other. The gaps
+  that it plays do count against a target for `missing_ms`.
 
 ## Rules that must always hold
 1. Every sample delivered to a speaker is counted exactly once, as consumed, dropped or buffered.
