@@ -1,10 +1,7 @@
 # Notes
 
 ## Open questions about the spec
-- Should `tune` choose gains with which no speaker was ever heard? A speaker can be unmuted and have
-  only gaps to play, and then it has no offset, which meets any target for it. For now such a set
-  ranks after every set that has an offset, and can be chosen if there's no other. The gaps
-  that it plays do count against a target for `missing_ms`.
+None.
 
 ## Rules that must always hold
 1. Every sample delivered to a speaker is counted exactly once, as consumed, dropped or buffered.
@@ -18,6 +15,7 @@
 6. The comparison is fair: every set of gains meets the same clocks, delays and losses, and the
    same file always gives the same report. `show` with a run's seed reproduces that run.
 7. A speaker gets a message only if it wasn't lost, and then just once, as soon as it has arrived.
+   A packet's copy is a message of its own.
 8. Each speaker's link has luck of its own, and so does each kind of traffic on it.
 9. Gains aren't named best for having been muted while others lost a lock. No set is named best at
    anything if it kept a speaker unmuted for less than nine tenths as long as another set that locked
@@ -27,6 +25,10 @@
 11. `tune` confirms gains only if they locked every speaker and met every target in every run, both
     those that chose them and as many fresh ones.
 12. `tune` never chooses gains that `compare` leaves out for muting.
+13. If either copy of a packet arrives in time and finds room, it leaves no gap, and no sample is
+    played twice.
+14. On the same seed, repeating leaves the originals and the timing messages with just the delays and
+    losses that they had.
 
 ## Other rules that a user would notice
 - Joins, pauses and resumptions take effect at the next step. A pause that falls between two steps
@@ -47,13 +49,24 @@
 - A speaker that's too far behind jumps forward. One that's too far ahead waits for the picture,
   and may then start less than a sample before where it stopped, while it's still muted.
 - Changing one speaker, or adding one at the end of the list, leaves the others' luck as it was.
-- Lost audio isn't sent again, and isn't counted as delivered, nor is audio still on its way at the
-  end. It leaves a gap, which doesn't mute the speaker unless the buffer is empty too.
+- Lost audio isn't counted as delivered, nor is audio still on its way at the end. Unless a copy comes
+  in time, it leaves a gap, which doesn't mute the speaker unless the buffer is empty too.
+- With `repeat_after_ms`, each packet of the run is sent once more, unchanged, in the first step that's
+  at least that long after it by true time, even in a pause. It goes to every speaker that's on by then.
+- A copy has its link's least delay and outages, and jitter and loss of its own. It's taken before an
+  original that arrives at the same moment, and its old news of pauses never overrides newer.
 - Muted or not, the samples that a speaker consumed in a step take up room until the next step, though
   reports and the trace count them as consumed. A jump frees its room at once, and a gap uses none.
-- A packet's late samples are dropped. If the rest doesn't fit, all of the rest is dropped.
+- A packet's late samples are dropped, even if they've been played from its other copy. If the rest is
+  already buffered, it's dropped as a duplicate, and never for lack of room, however full the buffer is.
+  Otherwise, if the rest doesn't fit, all of it is dropped.
+- Both copies of a packet count as delivered. `show` has a column for duplicates only in a room that
+  repeats. A `repeat_after_ms` that's `null` counts as left out.
 - A lock that's lost to an empty buffer or to old timestamps is the link's doing, so it doesn't count
   against any gains. Disagreement and offset are ranked by rms, to the microsecond.
+- A speaker can be unmuted and have only gaps to play. It then has no offset, which meets any target for
+  it, though the gaps count against `missing_ms`. In `tune`, gains that were never heard rank last, and
+  can still be chosen.
 - Times are kept to the microsecond, and may be up to a year, though a target may be longer. Drifts
   and limits may be up to 100,000 ppm, gains up to a million, and the sample rate up to 10 MHz.
 - A target's digits below a microsecond are dropped, so it's never loosened. One that's `null` counts
