@@ -18,15 +18,16 @@ pub type Buffer {
   pub readonly cursor: Size = 0,  // the next sample to play
   pub readonly delivered: Size = 0,
   pub readonly consumed: Size = 0,
-  pub readonly late: Size = 0,     // dropped, since the cursor had passed them
-  pub readonly no_room: Size = 0,  // dropped, since the buffer was full or their place was taken
-  pub readonly skipped: Size = 0,  // dropped by a jump
+  pub readonly late: Size = 0,       // dropped, since the cursor had passed them
+  pub readonly no_room: Size = 0,    // dropped, since the buffer was full
+  pub readonly duplicate: Size = 0,  // dropped, since the buffer already had them
+  pub readonly skipped: Size = 0,    // dropped by a jump
   pub readonly buffered: Size = 0,
   pub readonly just_consumed: Size = 0,  // consumed in this step, and still taking up room
   spans: List<Span> = [],                // in no order, since packets overtake each other
 }
   // Every delivered sample is counted exactly once.
-  claim @delivered == @consumed + @late + @no_room + @skipped + @buffered
+  claim @delivered == @consumed + @late + @no_room + @duplicate + @skipped + @buffered
   claim @buffered == @spans.sum(span => span.size())
   claim @buffered + @just_consumed <= @capacity
 
@@ -42,7 +43,7 @@ pub fn Buffer.new(capacity: Size) -> Buffer { Buffer { capacity } }
 pub fn Buffer.dropped(self) -> Int {
   claim @delivered == @consumed + result + @buffered
 
-  @late + @no_room + @skipped
+  @late + @no_room + @duplicate + @skipped
 }
 
 pub fn Buffer.holds(self, sample: Int) -> Bool { @spans.any(span => span.has(sample)) }
@@ -55,19 +56,21 @@ pub spec fn Buffer.held_before(self, sample: Int) -> Int {
 // that step's packets may have arrived before any of them was played.
 pub fn Buffer.begin_step(edit self) { @just_consumed = 0 }
 
-// Keeps the part of a packet that's still ahead of the cursor, if there's room for all of that.
+// Keeps the part of a packet that's still ahead of the cursor, if that's new and there's room for
+// all of it. The television's packets are equal or apart, so one that repeats a sample has no new
+// one.
 pub fn Buffer.receive(edit self, packet: Span) {
   claim @delivered == old @delivered + packet.size()
   claim @late == old @late + max(min(packet.end, @cursor) - packet.first, 0)
   claim @cursor == old @cursor and @consumed == old @consumed and @skipped == old @skipped
 
-  // That part is kept or dropped whole. If it fits, it's only dropped for repeating a sample.
+  // That part is kept or dropped whole. It's a duplicate just if it repeats a sample, and otherwise
+  // it's dropped just if it doesn't fit.
   spec ahead = max(packet.end - max(packet.first, old @cursor), 0)
   spec fits = old @buffered + old @just_consumed + ahead <= old @capacity
-  claim @no_room == old @no_room or @no_room == old @no_room + ahead
-  claim if fits and every sample in packet.first..packet.end { not (old self).holds(sample) } {
-    @no_room == old @no_room
-  }
+  spec is_new = every sample in packet.first..packet.end { not (old self).holds(sample) }
+  claim @duplicate == old @duplicate + if is_new { 0 } else { ahead }
+  claim @no_room == old @no_room + if is_new and not fits { ahead } else { 0 }
 
   timely = packet.part_from(@cursor)
   @delivered += packet.size()
@@ -78,8 +81,12 @@ pub fn Buffer.receive(edit self, packet: Span) {
     if span.overlaps(timely) { (old self).holds(max(span.first, timely.first)) }
   }
 
-  room = @capacity - @buffered - @just_consumed
-  if timely.size() > room or @spans.any(span => span.overlaps(timely)) {
+  if @spans.any(span => span.overlaps(timely)) {
+    @duplicate += timely.size()
+    return
+  }
+
+  if timely.size() > @capacity - @buffered - @just_consumed {
     @no_room += timely.size()
     return
   }

@@ -39,9 +39,19 @@ test "a gap that's played through takes no room, and nor do a packet's late samp
   expect (buffer.late, buffer.buffered, buffer.no_room) == (4, 8, 0)
 }
 
+test "a packet that's already buffered is a duplicate, whether or not there's room for it" {
+  var buffer = Buffer.new(each(10, 100))
+  buffer.receive(Span { first: 0, end: 10 })
+  expect buffer.play(4) == 0
+  buffer.receive(Span { first: 0, end: 10 })
+  expect (buffer.late, buffer.duplicate, buffer.no_room, buffer.buffered) == (4, 6, 0, 6)
+  expect buffer.play(20) == 14
+  expect (buffer.delivered, buffer.consumed, buffer.dropped()) == (20, 10, 10)
+}
+
 type Few = Int where 0 <= it <= 12
 type Action = receive(ahead: Few, size: Few) | play(Few) | skip(Few) | begin_step
-type Fate = buffered | consumed | late | no_room | skipped
+type Fate = buffered | consumed | late | no_room | duplicate | skipped
 
 // Follows each delivered sample by itself.
 type Model { cursor: Int = 0, step_began_at: Int = 0, fates: List<(Int, Fate)> = [] }
@@ -57,7 +67,7 @@ fn Model.receive(edit self, first: Int, end: Int, capacity: Int) {
     if @holds(sample) { is_taken = true }
   }
 
-  timely: Fate = if room < 0 or is_taken { :no_room } else { :buffered }
+  timely: Fate = if is_taken { :duplicate } else if room < 0 { :no_room } else { :buffered }
   for sample in first..end {
     @fates.push((sample, if sample < @cursor { :late } else { timely }))
   }
@@ -95,8 +105,14 @@ test "the ledger matches a model that follows every sample" (actions: List<Actio
     }
 
     expect buffer.cursor == model.cursor and buffer.delivered == model.fates.size
-    expect [buffer.buffered, buffer.consumed, buffer.late, buffer.no_room, buffer.skipped]
-      == Fate.all.map(fate => model.count(fate))
+    expect [
+      buffer.buffered,
+      buffer.consumed,
+      buffer.late,
+      buffer.no_room,
+      buffer.duplicate,
+      buffer.skipped,
+    ] == Fate.all.map(fate => model.count(fate))
     for sample in near..near + 25 { expect buffer.holds(sample) == model.holds(sample) }
   }
 }
