@@ -21,7 +21,8 @@ pub Conditions is Json {
   jitter as "jitter_ms"
 }
 
-pub type Traffic = audio | timing_request | timing_reply
+// A kind's position chooses its luck, so a new one goes last.
+pub type Traffic = audio | timing_request | timing_reply | audio_copy
 
 // Each kind of traffic has its own generator, so changing one leaves the luck of the others alone.
 pub type Link { pub readonly conditions: Conditions, outages: Schedule, luck: List<random.Rng> }
@@ -51,7 +52,7 @@ pub fn Link.send(edit self, traffic: Traffic, sent: Duration) -> Duration? {
   }
 
   (delay, loss_percent) = match traffic {
-    :audio => (@conditions.delay, @conditions.audio_loss_percent)
+    :audio | :audio_copy => (@conditions.delay, @conditions.audio_loss_percent)
     :timing_reply => (@conditions.delay, @conditions.timing_loss_percent)
     :timing_request => {
       (@conditions.return_delay else @conditions.delay, @conditions.timing_loss_percent)
@@ -70,6 +71,7 @@ pub fn Link.send(edit self, traffic: Traffic, sent: Duration) -> Duration? {
 test "a quiet link takes its delay, which may differ on the way back" {
   var link = Link(Conditions { delay: 3ms, return_delay: 5ms }, 1)
   expect link.send(:audio, 1s) == 1003ms
+  expect link.send(:audio_copy, 1s) == 1003ms
   expect link.send(:timing_reply, 1s) == 1003ms
   expect link.send(:timing_request, 1s) == 1005ms
 }
@@ -83,6 +85,7 @@ test "jitter never brings a message sooner than the least delay" (
   back = conditions.return_delay else conditions.delay
   for (traffic, least) in [
     (Traffic.audio, conditions.delay),
+    (Traffic.audio_copy, conditions.delay),
     (Traffic.timing_reply, conditions.delay),
     (Traffic.timing_request, back),
   ] {
@@ -92,16 +95,18 @@ test "jitter never brings a message sooner than the least delay" (
 
 test "an outage loses what's sent in it, and what would arrive in it" {
   var link = Link(Conditions { outages: [Period { start: 1s, length: 1s }] }, 1)
-  arrivals = [997ms, 998ms, 1999ms, 2s].map(sent => link.send(:audio, sent))
+  traffic = each(Traffic.audio, Traffic.audio_copy)
+  arrivals = [997ms, 998ms, 1999ms, 2s].map(sent => link.send(traffic, sent))
   expect arrivals == [999ms, none, none, 2002ms]
 }
 
 test "loss and jitter average what was asked for" {
   conditions = Conditions { jitter: 4ms, audio_loss_percent: 25.0, timing_loss_percent: 100.0 }
+  traffic = each(Traffic.audio, Traffic.audio_copy)
   var link = Link(conditions, 7), count = 0, total = 0s
   for _ in 0..10_000 {
     expect link.send(:timing_request, 0s) is none and link.send(:timing_reply, 0s) is none
-    arrival = link.send(:audio, 0s) else continue
+    arrival = link.send(traffic, 0s) else continue
     expect arrival >= 2ms
     count += 1
     total += arrival
@@ -117,7 +122,7 @@ test "each kind of traffic has luck of its own, which the others don't use up" {
   for _ in 0..20 {
     arrivals = Traffic.all.map(traffic => busy.send(traffic, 0s))
     expect arrivals == Traffic.all.map(traffic => alone[Int(traffic)].send(traffic, 0s))
-    expect Set.of(arrivals).size == 3
+    expect Set.of(arrivals).size == 4
   }
 }
 

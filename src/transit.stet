@@ -1,9 +1,11 @@
 // The messages that are on their way to one speaker.
 import ./stream { Message }
 
-pub data InFlight { arrival: Duration, message: Message }
+pub data InFlight { arrival: Duration, message: Message, is_copy: Bool = false }
 
-fn arrives_first(a: InFlight, b: InFlight) -> Bool { a.arrival < b.arrival }
+fn arrives_first(a: InFlight, b: InFlight) -> Bool {
+  a.arrival < b.arrival or (a.arrival == b.arrival and a.is_copy and not b.is_copy)
+}
 
 pub type Transit { queue: Heap<InFlight> }
   claim is_heap(@queue.items(), arrives_first)
@@ -23,7 +25,8 @@ pub fn Transit.add(edit self, flight: InFlight) {
   @queue.push(flight, arrives_first)
 }
 
-// Returns the messages in the order of their arrival.
+// Returns the messages in the order of their arrival. Of those that arrive together, copies are
+// first.
 pub fn Transit.take_arrived(edit self, time: Duration) -> List<Message> {
   // Each message is handed over once, as soon as it has arrived, and no sooner.
   spec before = (old self).on_the_way()

@@ -16,3 +16,19 @@ test "messages are handed over in the order of their arrival" (arrivals_ms: List
   expect transit.take_arrived(now) == []
   expect transit.take_arrived(1s) == in_order.filter(at => at > now).map(stamped)
 }
+
+type Soon = Int where 0 <= it <= 3
+
+test "a copy is handed over before an original that arrives with it, but no earlier one" (
+  flights: List<(Soon, Bool)>,
+) {
+  var transit = Transit(), expected = List<Duration>()
+  for (at, is_copy) in flights {
+    // Each is stamped with its place in the order.
+    place = at * 1s + if is_copy { 0s } else { 1us }
+    transit.add(InFlight { arrival: at * 1s, message: stamped(place), is_copy })
+    expected.push(place)
+  }
+
+  expect transit.take_arrived(3s) == expected.sorted().map(stamped)
+}
