@@ -10,7 +10,7 @@ spec fn Station.has_same_luck(self, other: Station) -> Bool {
     and @speaker.request_interval == other.speaker.request_interval
 }
 
-// Runs one speaker with two sets of gains, through any steps of true time and their packets.
+// Runs one speaker with two sets of gains, through any steps of true time, packets and copies.
 pub fn gains_meet_same_luck(
   room: Room,
   plan: SpeakerPlan,
@@ -18,7 +18,7 @@ pub fn gains_meet_same_luck(
   rival: Gains,
   rng: random.Rng,
   television: Crystal,
-  steps: [(Duration, Packet)],
+  steps: [(Duration, Packet, Packet?)],
 ) -> ProofOnly<Bool> {
   // Both are told just the same at every step, and leave the same draws for the next speaker.
   claim result
@@ -26,10 +26,11 @@ pub fn gains_meet_same_luck(
   var our_rng = copy rng, their_rng = copy rng
   var ours = Station.new(room, plan, gains, edit our_rng)
   var theirs = Station.new(room, plan, rival, edit their_rng)
-  for (time, packet) in steps {
+  for (time, packet, repeated) in steps {
     invariant ours.has_same_luck(theirs)
 
-    if ours.step(time, packet, television).0 != theirs.step(time, packet, television).0 {
+    if ours.step(time, packet, repeated, television).0
+        != theirs.step(time, packet, repeated, television).0 {
       return proof_only(false)
     }
   }

@@ -119,3 +119,18 @@ test "a damaged file is read or refused, and never crashes" (position: u16, new_
   if new_byte is some(byte) { source[at] = byte } else { source.truncate(at) }
   _ = parse(source) catch e { expect not e.message.is_empty() }
 }
+
+fn repeating_after(value: Str) -> Text { `"lead_ms": 150, "repeat_after_ms": ` + value }
+
+test "the wait for a copy is optional, and may be longer than the lead" {
+  (value, wait) = each(("0.001", some(1us)), ("151", some(151ms)), ("null", none))
+  expect parse(example).stream.repeat_after is none
+  expect parse(example.replace(`"lead_ms": 150`, repeating_after(value))).stream.repeat_after
+    == wait
+}
+
+test "the wait for a copy is refused just as the lead is" {
+  value = each("0", "-1", "0.0001", "31536000000", "31536000001", "1e300", `"40"`, "true")
+  expect refusal(`"lead_ms": 150`, repeating_after(value))
+    == refusal(`"lead_ms": 150`, `"lead_ms": ` + value).replace("lead_ms", "repeat_after_ms")
+}

@@ -73,11 +73,12 @@ fn Station.step(
   edit self,
   time: Duration,
   packet: Packet,
+  repeated: Packet?,
   television: Crystal,
 ) -> (Input, Glitches) {
   // The speaker is told that input and nothing else, and counts every sample in it.
   claim before Speaker.step(_, now, inbox) {
-    last Station.carry(_, time, packet, television) returned input
+    last Station.carry(_, time, packet, repeated, television) returned input
       and now == input.now
       and inbox == input.inbox
   }
@@ -88,16 +89,26 @@ fn Station.step(
     == old @speaker.buffer.delivered + result.0.inbox.sum(message => speaker.samples_in(message))
   claim identical(@crystal, old @crystal) and identical(@link.conditions, old @link.conditions)
 
-  input = @carry(time, packet, television)
+  input = @carry(time, packet, repeated, television)
   glitches = @speaker.step(input.now, input.inbox)
   (input, glitches)
 }
 
-// Sends this step's messages, and collects those that have arrived.
-fn Station.carry(edit self, time: Duration, packet: Packet, television: Crystal) -> Input {
+// Sends this step's messages, and collects those that have arrived. `repeated` is the copy of an
+// earlier packet, if one is due.
+fn Station.carry(
+  edit self,
+  time: Duration,
+  packet: Packet,
+  repeated: Packet?,
+  television: Crystal,
+) -> Input {
   // Only what the link let through is on its way, and it's due just when the link said.
   claim before Transit.add(_, flight) {
     match flight.message {
+      :audio(sent) if flight.is_copy => sent == repeated
+        and last Link.send(_, :audio_copy, time) returned some(arrival)
+        and flight.arrival == arrival
       :audio(sent) => sent == packet
         and last Link.send(_, :audio, time) returned some(arrival)
         and flight.arrival == arrival
@@ -112,8 +123,10 @@ fn Station.carry(edit self, time: Duration, packet: Packet, television: Crystal)
 
   // All of that is on its way, once.
   claim Link.send(_, :audio, time) called
+  claim (Link.send(_, :audio_copy, time) called) == (repeated is not none)
   claim Transit.add.calls.size
     == Int(Link.send(_, :audio, _) returned some(_))
+      + Int(Link.send(_, :audio_copy, _) returned some(_))
       + Int(Link.send(_, :timing_reply, _) returned some(_))
 
   // The speaker gets its own clock's reading, and what has arrived by this true time.
@@ -125,6 +138,10 @@ fn Station.carry(edit self, time: Duration, packet: Packet, television: Crystal)
 
   if @link.send(:audio, time) is some(arrival) {
     @transit.add(InFlight { arrival, message: :audio(packet) })
+  }
+
+  if repeated is some(earlier) and @link.send(:audio_copy, time) is some(arrival) {
+    @transit.add(InFlight { arrival, message: :audio(earlier), is_copy: true })
   }
 
   now = @crystal.reading(time)
@@ -181,6 +198,11 @@ pub fn run<E>(room: Room, gains: Gains, observe: fn(Frame) fails E) -> List<Buff
   var stations = room.speakers.map(plan => Station.new(room, plan, gains, edit rng))
   var television = Television(room.stream, crystal.first_reading)
 
+  // The copies come from a twin of the television, which takes the same steps later on. So they're
+  // exact, and no packet has to be kept, however long its copy waits.
+  var repeater = copy television
+  repeat_lag = room.stream.repeat_after.map(wait => wait.round_up(room.step))
+
   pauses = Schedule(room.television.pauses)
   var time = 0s
   while time < room.duration {
@@ -188,13 +210,18 @@ pub fn run<E>(room: Room, gains: Gains, observe: fn(Frame) fails E) -> List<Buff
     now = crystal.reading(time)
     packet = television.step(now, not is_paused)
     picture = television.timeline.position_at(now)
+    repeated = if repeat_lag is some(lag) and time >= lag {
+      repeater.step(crystal.reading(time - lag), not pauses.has(time - lag))
+    } else {
+      none
+    }
 
     var speakers = List<Reading?>()
     for edit station in stations {
       if time < station.crystal.switched_on {
         speakers.push(none)
       } else {
-        (input, glitches) = station.step(time, packet, crystal)
+        (input, glitches) = station.step(time, packet, repeated, crystal)
         speakers.push(station.reading(room, picture, input, glitches))
       }
     }

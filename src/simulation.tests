@@ -378,6 +378,7 @@ test "the rules hold in a troubled room" (
   joins: u8,
   pauses: List<Trouble>,
   outages: List<Trouble>,
+  repeat_ms: u8,
 ) {
   plan = SpeakerPlan {
     ..perfect(),
@@ -393,7 +394,9 @@ test "the rules hold in a troubled room" (
 
   television = TelevisionPlan { pauses: pauses.map(pause => pause.period()) }
   room = Room { ..rooms.with_speakers([plan]), duration: 15s, seed, television }
-  check_rules(room, Gains { name: "any", kp: F64(kp) / 20.0, ki: F64(ki) / 50.0 })
+  gains = Gains { name: "any", kp: F64(kp) / 20.0, ki: F64(ki) / 50.0 }
+  check_rules(room, gains)
+  check_rules(repeating(room, Int(repeat_ms) * 1ms + 1ms), gains)
 }
 
 test "the rules hold for any numbers that a file may give" (
@@ -413,4 +416,134 @@ test "the rules hold for any numbers that a file may give" (
     Room { duration, step, seed, stream, limits, lock, timing, television, speakers, gains: [] },
     gains,
   )
+}
+
+fn repeating(room: Room, repeat_after: Duration) -> Room {
+  Room { ..room, stream: Stream { ..room.stream, repeat_after } }
+}
+
+fn packets_in(input: Input) -> List<Packet> {
+  input.inbox.filter_map(message => if message is :audio(packet) { packet } else { none })
+}
+
+type StepMs = Int where 5 <= it <= 40
+
+test "each packet is sent once more, unchanged, in the first step that's late enough" (
+  step_ms: StepMs,
+  repeat_ms: u8,
+  joins: u8,
+  drift: Drift,
+  pauses: List<Trouble>,
+) {
+  plan = SpeakerPlan { ..perfect(), network: Conditions { delay: 0s } }
+  room = Room {
+    ..rooms.with_speakers([plan, SpeakerPlan { ..plan, joins_at: Int(joins) * 10ms }]),
+    duration: 4s,
+    step: step_ms * 1ms,
+    television: TelevisionPlan { clock: drift, pauses: pauses.map(pause => pause.period()) },
+  }
+
+  // This model keeps each packet until its copy is due. The copy is taken first.
+  wait = max(Int(repeat_ms) * 1ms, 1us)
+  var waiting = List<(Duration, Packet)>(), expected = List<List<Packet>>()
+  for step, input in inputs(room, firm())[0] {
+    time = step * room.step
+    copies = waiting.filter(((sent, _)) => time - sent >= wait).map(((_, packet)) => packet)
+    waiting.retain(((sent, _)) => time - sent < wait)
+    for packet in packets_in(input) { waiting.push((time, packet)) }
+    expected.push(copies + packets_in(input))
+  }
+
+  // The speaker that joins late gets the same, from then on.
+  told = inputs(repeating(room, wait), firm())
+  expect told[0].map(packets_in) == expected
+  expect told[1].map(packets_in) == expected[(Int(joins) * 10).ceil_div(step_ms)..]
+}
+
+test "repeating only adds packets to what each speaker is told" (seed: u64, repeat_ms: u8) {
+  var room = noisy_room(2, seed)
+  room.speakers[1].joins_at = 2s
+  with_copies = inputs(repeating(room, Int(repeat_ms) * 1ms + 1ms), firm())
+  for at, told in inputs(room, firm()) {
+    for step, before in told {
+      var after = copy with_copies[at][step]
+      for message in before.inbox {
+        _ = after.inbox.remove(after.inbox.find(message) else panic("a message moved or was lost"))
+      }
+
+      expect after.now == before.now and after.inbox.all(message => message is :audio(_))
+    }
+  }
+}
+
+test "a copy's loss is drawn afresh" {
+  room = repeating(linked_by(Conditions { audio_loss_percent: 50.0 }, 100s), 30ms)
+  var arrivals = Map<Int, Int>()
+  for input in inputs(room, firm())[0] {
+    for packet in packets_in(input) { arrivals.increment(packet.samples.end) }
+  }
+
+  // Of 10,000 packets, half arrive once, and a quarter twice.
+  expect 4800 <= arrivals.count((_, times) => times == 1) <= 5200
+  expect 2350 <= arrivals.count((_, times) => times == 2) <= 2650
+}
+
+test "a speaker plays each sample once if either copy came in time, and only misses the others" (
+  seed: u64,
+  repeat_ms: u8,
+  jitter: u8,
+  loss: u8,
+  pauses: List<Trouble>,
+  outages: List<Trouble>,
+) {
+  network = Conditions {
+    jitter: Int(jitter) * 100us,
+    audio_loss_percent: F64(loss) / 5.0,
+    outages: outages.first_items(2).map(outage => outage.period()),
+  }
+
+  room = Room {
+    ..rooms.with_speakers([SpeakerPlan { ..perfect(), buffer: 1h, network }]),
+    duration: 10s,
+    seed,
+    stream: Stream { sample_rate: 1000, lead: 100ms, repeat_after: Int(repeat_ms) * 1ms + 1ms },
+    lock: LockRule { tolerance: 30ms, hold: 0s, resync: 30ms },
+    television: TelevisionPlan { pauses: pauses.map(pause => pause.period()) },
+  }
+
+  told = inputs(room, firm())[0]
+  var twin = Speaker(settings_of(room, 0, firm()), told[0].now), arrived = Set<Int>()
+  for input in told {
+    before = copy twin
+    glitches = twin.step(input.now, input.inbox)
+    if not before.gate.is_muted and not twin.gate.is_muted {
+      due = List.filled_by(
+        twin.buffer.cursor - before.buffer.cursor,
+        at => before.buffer.cursor + at,
+      )
+      expect glitches.missing == due.count(sample => not arrived.has(sample))
+      expect twin.buffer.consumed - before.buffer.consumed == due.size - glitches.missing
+    }
+
+    for packet in packets_in(input) {
+      for sample in packet.samples.first..packet.samples.end { arrived.add(sample) }
+    }
+  }
+
+  expect twin.buffer.no_room == 0 and twin.buffer.consumed <= arrived.size
+}
+
+test "on a sound link, copies change nothing that's heard, even with a buffer that just fits" {
+  room = Room {
+    ..rooms.with_speakers([SpeakerPlan { ..perfect(), buffer: 100ms }]),
+    duration: 10s,
+    television: TelevisionPlan { pauses: [Period { start: 4s, length: 50ms }] },
+  }
+
+  // With the longer waits, news from before the pause comes during it, and after it.
+  repeated = repeating(room, each(1us, 40ms, 95ms, 3s, 8760h))
+  untold = Input { now: 0s, inbox: [] }
+  expect readings(repeated, firm()).map(reading => Reading { ..reading, input: untold })
+    == readings(room, firm()).map(reading => Reading { ..reading, input: untold })
+  expect run(repeated, firm(), _ => {})[0].no_room == run(room, firm(), _ => {})[0].no_room
 }

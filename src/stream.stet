@@ -8,10 +8,14 @@ pub type SampleRate = Int where 1 <= it <= 10_000_000
 
 pub data Stream {
   sample_rate: SampleRate = 48_000,
-  lead: PositiveMilliseconds,  // how far ahead of the picture the audio is sent
+  lead: PositiveMilliseconds,                  // how far ahead of the picture the audio is sent
+  repeat_after: PositiveMilliseconds? = none,  // from a packet to its copy, or none for no copies
 }
 
-pub Stream is Json { lead as "lead_ms" }
+pub Stream is Json {
+  lead as "lead_ms"
+  repeat_after as "repeat_after_ms"
+}
 
 pub fn Stream.samples(self, length: Duration) -> F64 {
   F64(length.micros()) * F64(@sample_rate) / 1e6
