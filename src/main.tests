@@ -495,3 +495,159 @@ test "tune exits with 1 for a room with no targets, and with 2 for no runs" with
     expect run_command("tune - --runs 0", input: jittery_rear).exit_code == 2
   })
 }
+
+const repeating_room = """
+  \{
+    "duration_s": 5,
+    "stream": \{ "lead_ms": 100, "repeat_after_ms": WAIT },
+    "limits": \{ "max_correction_ppm": 300, "max_slew_ppm_per_s": 100 },
+    "lock": \{ "tolerance_ms": 0.25, "hold_s": 1, "resync_ms": 3 },
+    "speakers": [SPEAKERS],
+    "gains": [\{ "name": "firm", "kp": 0.5, "ki": 0.05 }]
+  }
+  """
+
+fn repeating_after(wait_ms: Int, speakers: [Text]) -> Text {
+  repeating_room.replace("WAIT", "{wait_ms}").replace("SPEAKERS", speakers.join(", "))
+}
+
+// Each outage is a start and a length, in seconds.
+fn speaker_with(name: Str, outages: [(F64, F64)], delay_ms: Int = 2) -> Text {
+  periods = outages.map(((start, length)) => "\{ \"at_s\": {start}, \"for_s\": {length} }")
+  network = "\{ \"delay_ms\": {delay_ms}, \"outages\": [{periods.join(", ")}] }"
+  "\{ \"name\": \"{name}\", \"buffer_ms\": 200, \"network\": {network} }"
+}
+
+const one_repeated = """
+  1 speaker for 5 s, seed 1
+
+         time to  longest  disagreement         offset         peak   lost    empty  missing
+  gains   lock s   mute s        rms ms  worst  rms ms  worst   ppm  locks  buffers       ms
+  ROW
+
+  Of the gains that locked every speaker:
+    quickest to lock:       firm
+    closest to the picture: firm
+
+  """
+
+test "copies fill as much of an outage as they outlast" with scenarios {
+  (wait_ms, outage_s, row) = each(
+    (
+      40,
+      0.03,
+      "firm      1.77     0.00             -      -   0.000  0.000     0      0        0    0.000",
+    ),
+    (
+      21,
+      0.05,
+      "firm      1.77     0.00             -      -   0.000  0.000     0      0        0   20.000",
+    ),
+    (
+      60,
+      0.12,
+      "firm      1.77     1.06             -      -   0.000  0.000     0      1        1   10.000",
+    ),
+  )
+
+  input = repeating_after(wait_ms, [speaker_with("rear", [(3.0, outage_s)])])
+  stdout = one_repeated.replace("ROW", row)
+  with_tool(() => {
+    expect run_command("compare -", input) == CommandResult { stdout }
+  })
+}
+
+const too_late_for_far = """
+  2 speakers for 5 s, seed 1
+
+         time to  longest  disagreement         offset         peak   lost    empty  missing
+  gains   lock s   mute s        rms ms  worst  rms ms  worst   ppm  locks  buffers       ms
+  firm      1.79     0.00         0.000  0.000   0.000  0.000     0      0        0   30.000
+
+  Of the gains that locked every speaker:
+    quickest to lock:       firm
+    closest together:       firm
+    closest to the picture: firm
+
+  """
+
+test "a copy that's in time for a near speaker can be too late for a far one" with scenarios {
+  speakers = [speaker_with("near", [(3.0, 0.03)]), speaker_with("far", [(4.0, 0.02)], delay_ms: 12)]
+  with_tool(() => {
+    expect run_command("compare -", input: repeating_after(80, speakers))
+      == CommandResult { stdout: too_late_for_far }
+  })
+}
+
+test "copies go on through a pause, and their old news doesn't undo it" with scenarios {
+  paused = `"duration_s": 6, "television": { "pauses": [{ "at_s": 3, "for_s": 0.5 }] }`
+  input = repeating_after(40, [speaker_with("rear", [(2.97, 0.03)])])
+    .replace(`"duration_s": 5`, paused)
+    .replace(`"hold_s": 1`, `"hold_s": 0`)
+  row = "firm      0.77     0.02             -      -   0.000  0.000     0      0        0    0.000"
+  stdout = one_repeated.replace("ROW", row).replace("for 5 s", "for 6 s")
+  with_tool(() => {
+    expect run_command("compare -", input) == CommandResult { stdout }
+  })
+}
+
+const joining_among_copies = """
+  time_s,picture,speaker,sound,offset_ms,estimate_ms,correction_ppm,buffered_ms
+  0,playing,left,muted,,,0.00,0.000
+  0.01,playing,left,muted,,,0.00,0.000
+  0.02,playing,left,muted,,,0.00,10.000
+  0.03,playing,left,muted,,,0.00,20.000
+  0.04,playing,left,muted,,,0.00,30.000
+  0.05,playing,left,muted,,,0.00,40.000
+  0.05,playing,rear,muted,,,0.00,0.000
+  0.06,playing,left,muted,,,0.00,50.000
+  0.06,playing,rear,muted,,,0.00,20.000
+  0.07,playing,left,muted,,,0.00,60.000
+  0.07,playing,rear,muted,,,0.00,40.000
+  0.08,playing,left,muted,,,0.00,70.000
+  0.08,playing,rear,muted,,,0.00,60.000
+  0.09,playing,left,muted,,,0.00,80.000
+  0.09,playing,rear,muted,,,0.00,70.000
+  0.1,playing,left,muted,,,0.00,90.000
+  0.1,playing,rear,muted,,,0.00,80.000
+
+  """
+
+test "a speaker gets the copies of packets from before it joined" with scenarios {
+  input = repeating_after(30, [speaker_with("left", []), speaker_with("rear", [])])
+    .replace(`"duration_s": 5`, `"duration_s": 0.11`)
+    .replace(`"rear"`, `"rear", "joins_at_s": 0.05`)
+  with_tool(() => {
+    expect run_command("trace - firm --every 10ms", input)
+      == CommandResult { stdout: joining_among_copies }
+  })
+}
+
+const confirmed_with_copies = """
+  2 speakers for 5 s, 2 runs from seed 1
+
+           runs   first  time to  longest  disagreement    offset   lost  missing  offset
+  gains  passed  failed   lock s   mute s      worst ms  worst ms  locks       ms  rms ms
+  firm        2       -     1.77     0.00         0.000     0.000      0    0.000   0.000
+
+  Chosen: firm
+  Confirmed: passed 2 of 2 fresh runs from seed 3.
+
+  """
+
+test "tune's runs have copies too" with scenarios {
+  speakers = [speaker_with("left", []), speaker_with("rear", [(2.5, 0.01), (3.5, 0.03)])]
+  input = repeating_after(30, speakers)
+    .replace(`"gains"`, `"targets": { "missing_ms": 0, "lost_locks": 0 }, "gains"`)
+  with_tool(() => {
+    expect run_command("tune - --runs 2", input) == CommandResult { stdout: confirmed_with_copies }
+  })
+}
+
+test "a copy with no wait is a mistake in the room" with scenarios {
+  stderr = "lipsync: \"stream.repeat_after_ms\": must be above 0, and at most a year\n"
+  with_tool(() => {
+    expect run_command("compare -", input: repeating_after(0, [speaker_with("rear", [])]))
+      == CommandResult { exit_code: 1, stderr }
+  })
+}
