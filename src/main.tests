@@ -644,6 +644,24 @@ test "tune's runs have copies too" with scenarios {
   })
 }
 
+test "show counts a copy that isn't needed as a duplicate or as late, even in a full buffer"
+    with scenarios {
+  (wait_ms, row) = each(
+    (40, "left        476160    203040   268800      4320        0         0  31680     237120"),
+    (2000, "left        382080    203040   174720      4320   143040         0  31680          0"),
+  )
+
+  input = repeating_after(wait_ms, [speaker_with("left", [])])
+    .replace(`"buffer_ms": 200`, `"buffer_ms": ` + each("100", "200"))
+  with_tool(() => {
+    expect run_command("show - firm", input).stdout.lines()[6..] == [
+      "           samples                               dropped  for lack   by a       as a",
+      "speaker  delivered  consumed  dropped  buffered  as late   of room   jump  duplicate",
+      row,
+    ]
+  })
+}
+
 test "a copy with no wait is a mistake in the room" with scenarios {
   stderr = "lipsync: \"stream.repeat_after_ms\": must be above 0, and at most a year\n"
   with_tool(() => {

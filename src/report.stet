@@ -160,7 +160,7 @@ fn speaker_table(room: Room, score: Score) -> Text {
 }
 
 fn ledger(room: Room, buffers: [Buffer]) -> Text {
-  var rows = header([
+  var titles: List<(Str, Str)> = [
     ("", "speaker"),
     ("samples", "delivered"),
     ("", "consumed"),
@@ -169,11 +169,17 @@ fn ledger(room: Room, buffers: [Buffer]) -> Text {
     ("dropped", "as late"),
     ("for lack", "of room"),
     ("by a", "jump"),
-  ])
+  ]
 
+  // With no copies, there can't be duplicates.
+  has_copies = room.stream.repeat_after is not none
+  if has_copies { titles.push(("as a", "duplicate")) }
+
+  var rows = header(titles)
   for at, buffer in buffers {
     counts: List<Int> = [buffer.delivered, buffer.consumed, buffer.dropped(), buffer.buffered]
-    reasons: List<Int> = [buffer.late, buffer.no_room, buffer.skipped]
+    var reasons: List<Int> = [buffer.late, buffer.no_room, buffer.skipped]
+    if has_copies { reasons.push(buffer.duplicate) }
     name: List<Text> = [room.speakers[at].name]
     rows.push(name + (counts + reasons).map(count => "{count}"))
   }
