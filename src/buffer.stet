@@ -35,7 +35,14 @@ pub type Buffer {
   claim every sample: Int { @spans.count(span => span.has(sample)) <= 1 }
   claim every span in @spans { @cursor <= span.first }
 
-  // Once a sample has been kept, it's never dropped for lack of room.
+  // Once a sample has been kept, it's held until the cursor passes it, and never dropped for lack
+  // of room.
+  claim every pub method {
+    every sample: Int {
+      if (old self).holds(sample) and sample >= @cursor { @holds(sample) }
+    }
+  }
+
   claim every pub method except [receive] { @no_room == old @no_room }
 
 pub fn Buffer.new(capacity: Size) -> Buffer { Buffer { capacity } }
@@ -71,6 +78,13 @@ pub fn Buffer.receive(edit self, packet: Span) {
   spec is_new = every sample in packet.first..packet.end { not (old self).holds(sample) }
   claim @duplicate == old @duplicate + if is_new { 0 } else { ahead }
   claim @no_room == old @no_room + if is_new and not fits { ahead } else { 0 }
+
+  // Whichever copy of a packet is first to fit fills its place, and the other changes nothing.
+  claim every sample: Int {
+    @holds(sample)
+      == ((old self).holds(sample)
+        or (is_new and fits and packet.has(sample) and sample >= @cursor))
+  }
 
   timely = packet.part_from(@cursor)
   @delivered += packet.size()

@@ -68,6 +68,28 @@ pub fn Link.send(edit self, traffic: Traffic, sent: Duration) -> Duration? {
   arrival
 }
 
+// A proof that the program never calls. It sends any messages over a link, and all but the copies
+// over its twin.
+pub fn copies_leave_luck_alone(link: Link, messages: [(Traffic, Duration)]) -> ProofOnly<Bool> {
+  // Each of the others is lost on both, or arrives at the same time on both.
+  claim result
+
+  var repeating = copy link, plain = copy link
+  for (traffic, sent) in messages {
+    invariant identical(repeating.conditions, plain.conditions)
+    invariant identical(repeating.outages, plain.outages)
+    invariant repeating.luck.size == plain.luck.size
+    invariant every at, luck in plain.luck {
+      at == Int(Traffic.audio_copy) or identical(repeating.luck[at], luck)
+    }
+
+    arrival = repeating.send(traffic, sent)
+    if traffic != :audio_copy and arrival != plain.send(traffic, sent) { return proof_only(false) }
+  }
+
+  proof_only(true)
+}
+
 test "a quiet link takes its delay, which may differ on the way back" {
   var link = Link(Conditions { delay: 3ms, return_delay: 5ms }, 1)
   expect link.send(:audio, 1s) == 1003ms
