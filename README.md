@@ -120,6 +120,42 @@ The rear speaker, which has the worst link, took 19.8 s to lock. `trace` with th
 estimate swings from side to side for a while after it joins. A confirmation only speaks for the seeds
 that were tried, and with 10 runs "firm" is confirmed, so use as many as you have time for.
 
+## Sending each packet twice
+With `stream.repeat_after_ms`, the television sends each packet once more, unasked, in the first step
+that's at least that long after the original. With 10 ms steps, 21 means three steps later. The copy is
+exact, is sent even in a pause, and goes to every speaker that's on by then. It has the link's least
+delay and outages, but its jitter and loss are drawn afresh. On the same seed the other messages keep
+their delays and losses, so you can compare a room with and without it.
+
+Here is the audio that `show` says the living room's rear speaker misses, with "firm" and an
+`audio_loss_percent` of 1:
+
+| `repeat_after_ms` | missing ms |
+|-|-|
+| left out | 4650.021 |
+| 10 | 140.000 |
+| 50 | 80.000 |
+| 110 | 60.000 |
+| 120 | 111.229 |
+| 130 | 307.917 |
+| 140 | 4649.146 |
+
+**How late can a copy usefully be?** A packet's first sample is due one lead, less one step, after the
+original is sent, and a speaker plays each step from what it had when the step began. So round the wait
+up to whole steps, and do the same with the copy's delay, jitter included. The copy fills the whole gap
+if those two come to no more than `lead_ms` less `step_ms`. If they come to `lead_ms` or more, it fills
+none. Both are give or take the speaker's offset. A longer wait is allowed, but only saves audio that a
+pause has held back.
+
+With the example's lead of 150 ms and the rear's delay of 4, the latest useful wait is 130 ms. That
+leaves only 6 ms for jitter, so one copy in twenty is late, and 110 or 120 does better. Short of that, a
+longer wait helps with outages: to save all that an outage loses, the wait has to be at least its
+length plus the delay.
+
+In `show`, both copies count as delivered, so about half of the samples are dropped. One that isn't
+needed is dropped "as late" if its time has passed, and otherwise "as a duplicate", in a column that
+only these rooms have. It takes no room, and never counts as dropped for lack of it.
+
 ## Describing a room
 A room is a JSON file, like [examples/living-room.json](examples/living-room.json). A name ends with
 its unit, and one that isn't listed here is refused. Those with no default are required.
@@ -131,6 +167,7 @@ its unit, and one that isn't listed here is refused. Those with no default are r
 | `seed` | 1 | chooses the delays and losses |
 | `stream.sample_rate` | 48000 | samples a second |
 | `stream.lead_ms` | | how far ahead of the picture audio is sent |
+| `stream.repeat_after_ms` | no copies | how long after each packet a copy is sent. It has to be above 0 |
 | `limits.max_correction_ppm` | | how far a speaker may correct its rate, not counting its clock's drift |
 | `limits.max_slew_ppm_per_s` | | how fast it may change that correction |
 | `lock.tolerance_ms`, `lock.hold_s` | | a speaker is unmuted once its estimate has stayed this close for this long |
@@ -164,7 +201,7 @@ Both `limits` cover the correction alone, and not the clock's own drift. So a sp
 | | `return_delay_ms` | the same | the least delay back to it |
 | | `jitter_ms` | 0 | the mean of an exponential delay that's added to each message |
 | | `timing_loss_percent` | 0 | the chance of losing each request, and each reply |
-| | `audio_loss_percent` | 0 | the chance of losing each audio packet |
+| | `audio_loss_percent` | 0 | the chance of losing each audio packet, and each copy |
 | | `outages` | none | times when everything is lost, written like pauses |
 | set of gains | `name`, `kp` | | an error of 1 ms asks for `kp` × 1000 ppm |
 | | `ki` | 0 | and for `ki` × 1000 ppm more each second |
@@ -178,8 +215,11 @@ These are proved of every step of a speaker, for every input, unless the step pa
   or buffered. A buffer never holds a sample twice, or takes back one that it has passed.
 - **Room.** What a speaker has buffered, together with what it consumed in that step, never comes to
   more than its buffer's size. A packet that fits by this rule is never dropped for lack of room,
-  unless it repeats a sample that's buffered, which the television's packets don't. That a jump drops
-  no more than it has to is only tested.
+  and nor is one that repeats a sample that's buffered. That a jump drops no more than it has to is only
+  tested.
+- **Copies.** If a packet reaches the buffer, fits and repeats no buffered sample, all of it that isn't
+  late is kept until it's played or jumped over. One that does repeat a sample leaves what's buffered
+  as it was. That a copy is exact, so that it then has nothing new, is only tested, as is when it's sent.
 - **Muting.** A speaker is unmuted only after an unbroken run of its estimates has been within the
   room's tolerance for the required time, by its own clock. That the estimates are good, and so that
   it's ever unmuted, is only tested.
@@ -196,10 +236,13 @@ These are proved of every step of a speaker, for every input, unless the step pa
   messages at the same steps, whatever its gains. That a whole run, and `compare`, give all gains the
   same draws and packets is only tested.
 
-The television is also proved to send each sample once, with none left out, and to mark each pause and
-resumption as newer than the last. A speaker's buffer size, clock and link are proved to be the ones
-that its room describes. The compiler checks that only the simulation reads a true clock, sends on a
-link or steps a speaker.
+The television is also proved to put each sample in one original packet, with none left out, and to mark
+each pause and resumption as newer than the last. A speaker's buffer size, clock and link are proved to
+be the ones that its room describes. The compiler checks that only the simulation reads a true clock,
+sends on a link or steps a speaker.
+
+A link is proved to give the originals and the timing messages the same delays and losses, whatever
+copies it carries. That a whole run sends them at the same times with and without copies is only tested.
 
 The verdict is proved to choose each winner only from sets that, by their scores, kept every speaker
 unmuted for at least nine tenths as long as each set that locked every speaker. Measuring those times,
@@ -222,5 +265,5 @@ replay it outside its room, to show that it acted only on what it was given.
 Also only tested: that each link and each kind of traffic has luck of its own, that the same file gives
 the same report, the clocks, the filter (against a textbook's), how well the controller steers (against
 control theory), reading a room, the figures in the reports, and which of the remaining sets is named
-best. test/run.sh and test/tune.sh check the reports that are printed above. Overflow, and that no
-clock runs backward, are checked at run time.
+best. test/run.sh, test/tune.sh and test/repeat.sh check the reports and the table of waits above.
+Overflow, and that no clock runs backward, are checked at run time.
