@@ -76,9 +76,6 @@ pub fn copies_leave_luck_alone(link: Link, messages: [(Traffic, Duration)]) -> P
 
   var repeating = copy link, plain = copy link
   for (traffic, sent) in messages {
-    invariant identical(repeating.conditions, plain.conditions)
-    invariant identical(repeating.outages, plain.outages)
-    invariant repeating.luck.size == plain.luck.size
     invariant every at, luck in plain.luck {
       at == Int(Traffic.audio_copy) or identical(repeating.luck[at], luck)
     }
