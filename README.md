@@ -214,49 +214,52 @@ These are proved of every step of a speaker, for every input, unless the step pa
 - **Samples.** Every sample that's handed to a speaker is counted exactly once, as consumed, dropped
   or buffered. A buffer never holds a sample twice, or takes back one that it has passed.
 - **Room.** What a speaker has buffered, together with what it consumed in that step, never comes to
-  more than its buffer's size. A packet that fits by this rule is never dropped for lack of room,
-  and nor is one that repeats a sample that's buffered. That a jump drops no more than it has to is only
-  tested.
-- **Copies.** If a packet reaches the buffer, fits and repeats no buffered sample, all of it that isn't
-  late is kept until it's played or jumped over. One that does repeat a sample leaves what's buffered
-  as it was. That a copy is exact, so that it then has nothing new, is only tested, as is when it's sent.
+  more than its buffer's size. A packet that fits by this rule is never dropped for lack of room. Old
+  audio takes up room until the speaker jumps over it, so this doesn't prove that a buffer longer than
+  the lead drops nothing. How soon a speaker jumps, and how far, is only tested.
+- **Copies.** If a packet is new to the buffer and fits, all of it that isn't late is kept until it's
+  played or jumped over. A packet that repeats a buffered sample changes nothing that's buffered, and
+  never counts as dropped for lack of room. That each copy is exact, and sent on time, is only tested.
 - **Muting.** A speaker is unmuted only after an unbroken run of its estimates has been within the
-  room's tolerance for the required time, by its own clock. That the estimates are good, and so that
-  it's ever unmuted, is only tested.
+  room's tolerance for the required time, by its own clock. Its true offset can be far larger, as when
+  the delays to it and back are unequal. How good the estimates are, and that it's ever unmuted, is only
+  tested.
 - **Pitch.** Its correction never passes the room's limit, or changes faster than allowed. While it's
   unmuted, it moves through the audio at just the corrected rate, and consumes just the samples that
-  it passes. Those rates are by its own clock, give or take a rounding.
+  it passes. Those rates are by its own clock, give or take a rounding, so its drift comes on top.
 - **Jumps.** It jumps only while it's muted, and never back to a sample that it has passed.
 - **Messages.** A speaker's step is given only its own clock's reading and the messages that its link
   let through. Each is handed over once, in the first step at or after its arrival, and a reply is
   stamped by the right clocks at the right moments. Nothing that's sent in an outage, or would arrive
-  in one, gets through, and a link with no outages or loss loses nothing. The order of the messages
-  within a step, the delays and the chance of loss are only tested.
+  in one, gets through, and a link with no outages or loss loses nothing. The delays, the chance of
+  loss, the order of messages within a step and how often a speaker asks the time are only tested.
 - **Fairness.** From the same draws and the same packets, a speaker is given the same readings and
   messages at the same steps, whatever its gains. That a whole run, and `compare`, give all gains the
   same draws and packets is only tested.
 
-The television is also proved to put each sample in one original packet, with none left out, and to mark
-each pause and resumption as newer than the last. A speaker's buffer size, clock and link are proved to
-be the ones that its room describes. The compiler checks that only the simulation reads a true clock,
-sends on a link or steps a speaker.
+The television is proved to start each original packet where the last one ended, and to mark each pause
+and resumption as newer than the last. That it sends audio one lead ahead, and that a speaker never lets
+old news of a pause override newer, is only tested.
+
+A speaker's buffer size, clock and link are proved to be the ones that its room describes. The compiler
+checks that only the simulation reads a true clock, sends on a link or steps a speaker.
 
 A link is proved to give the originals and the timing messages the same delays and losses, whatever
 copies it carries. That a whole run sends them at the same times with and without copies is only tested.
 
-The verdict is proved to choose each winner only from sets that, by their scores, kept every speaker
-unmuted for at least nine tenths as long as each set that locked every speaker. Measuring those times,
-the rule on straying and that no other set is left out are only tested.
+`compare` is proved to choose its winners only from sets that kept each speaker unmuted for at least nine
+tenths as long as every set that locked them all. Measuring those times, the rule on straying and that
+no other set is left out are only tested.
 
 These are proved of `tune`, unless it panics:
-- **Confirming.** It exits with 0 only if the gains that it chose locked every speaker and met every
-  target on each of the seeds that chose them, and on as many after those. A fresh seed that it names
-  as failed is one on which they do fail. That goes by each run's figures, and measuring those is only
-  tested.
+- **Confirming.** It confirms gains only if they locked every speaker and met every target on each of
+  the seeds that chose them, and on as many after those. A fresh seed that it names as failed is one on
+  which they do fail. That goes by each run's figures, and measuring those is only tested. It doesn't
+  prove that the speakers stayed unmuted, unless you set a target for `mute_s`.
 - **Choosing.** It chooses by runs of all the room's gains on the same seeds. Its choice is never a set
   that's left out for muting, by the rule that it shares with `compare`, and there is a choice whenever
   a set that the rule keeps passed every run. That it's the one with the lowest rms is only tested, as
-  are the table and the words of the verdict.
+  are the table, the words of the verdict and that the command ends with the verdict's exit code.
 
 The proofs stop at the loop that runs a room. Tests cover that loop from outside, on generated rooms:
 they check the rules above, compare each speaker's true offset with its drift and correction, and
