@@ -669,3 +669,134 @@ test "a copy with no wait is a mistake in the room" with scenarios {
       == CommandResult { exit_code: 1, stderr }
   })
 }
+
+// A room with the gains "g", and `parts` for its speakers and anything else.
+fn room_of(seconds: Int, parts: [Text]) -> Text {
+  stream = `"stream": { "lead_ms": 100 }`
+  limits = `"limits": { "max_correction_ppm": 300, "max_slew_ppm_per_s": 100 }`
+  lock = `"lock": { "tolerance_ms": 0.25, "hold_s": 1, "resync_ms": 3 }`
+  gains = `"gains": [{ "name": "g", "kp": 0.5, "ki": 0.05 }]`
+  "\{ \"duration_s\": {seconds}, {stream}, {limits}, {lock}, {gains}, {parts.join(", ")} }"
+}
+
+fn speakers_of(speakers: [Text]) -> Text { "\"speakers\": [{speakers.join(", ")}]" }
+
+const outages_of_each_length = """
+  g (kp 0.5, ki 0.05): 3 speakers for 8 s, seed 1
+
+           time to  longest   offset                peak   lost    empty   missing     lowest
+  speaker   lock s   mute s  mean ms    rms  worst   ppm  locks  buffers        ms  buffer ms
+  short       1.77     0.00    0.000  0.000  0.000     0      0        0    80.000     10.000
+  long        1.77     1.20    0.000  0.000  0.000     0      1        1  1210.000      0.000
+  twice       1.77     1.90    0.000  0.000  0.000     0      2        2  3120.000      0.000
+
+             samples                               dropped  for lack   by a
+  speaker  delivered  consumed  dropped  buffered  as late   of room   jump
+  short       379200    343200    31680      4320        0         0  31680
+  long        373440    337440    31680      4320        0         0  31680
+  twice       277920    246240    31680         0        0         0  31680
+
+  """
+
+test "the mute after an outage is missing audio, so a longer outage misses more" with scenarios {
+  speakers = [
+    speaker_with("short", [(2.0, 0.08)]),
+    speaker_with("long", [(2.0, 0.2)]),
+    speaker_with("twice", [(2.0, 0.2), (6.0, 2.0)]),
+  ]
+
+  with_tool(() => {
+    expect run_command("show - g", input: room_of(8, [speakers_of(speakers)]))
+      == CommandResult { stdout: outages_of_each_length }
+  })
+}
+
+const silent_to_the_end = """
+  1 speaker for 60 s, 10 runs from seed 1
+
+           runs   first  time to  longest  disagreement    offset   lost     missing  offset
+  gains  passed  failed   lock s   mute s      worst ms  worst ms  locks          ms  rms ms
+  g           0       1     1.77    57.90             -     0.000      1  *57910.000   0.000
+
+  No gains passed every run.
+
+  """
+
+test "a speaker that never comes back fails a target for missing audio" with scenarios {
+  targets = `"targets": { "lock_s": 5, "offset_ms": 1, "missing_ms": 20 }`
+  input = room_of(60, [speakers_of([speaker_with("a", [(2.0, 58.0)])]), targets])
+  with_tool(() => {
+    expect run_command("tune -", input) == CommandResult { exit_code: 3, stdout: silent_to_the_end }
+  })
+}
+
+const old_timestamps = """
+  1 speaker for 8 s, seed 1
+
+         time to  longest  disagreement         offset         peak   lost    empty   missing
+  gains   lock s   mute s        rms ms  worst  rms ms  worst   ppm  locks  buffers        ms
+  g         1.77     1.11             -      -   0.000  0.000     0      1        0  1120.000
+
+  Of the gains that locked every speaker:
+    quickest to lock:       g
+    closest to the picture: g
+
+  """
+
+test "the mute after old timestamps is missing audio, and that after a pause isn't" with scenarios {
+  input = room_of(8, [
+    speakers_of([speaker_with("a", [(3.0, 0.005)])]),
+    `"timing": { "holdover_s": 0.4 }`,
+    `"television": { "pauses": [{ "at_s": 6, "for_s": 0.5 }] }`,
+  ])
+
+  with_tool(() => {
+    expect run_command("compare -", input) == CommandResult { stdout: old_timestamps }
+  })
+}
+
+const two_strays = """
+  1 speaker for 20 s, seed 1
+
+         time to  longest  disagreement         offset         peak   lost    empty   missing
+  gains   lock s   mute s        rms ms  worst  rms ms  worst   ppm  locks  buffers        ms
+  none      1.27     0.52             -      -   0.586  1.001     0      2        0  1040.000
+  g         1.27     0.00             -      -   0.130  0.202   127      0        0     0.000
+
+  Of the gains that locked every speaker:
+    quickest to lock:       g
+    closest to the picture: g
+    left out for muting:    none
+
+  """
+
+test "the mute after each stray is missing audio" with scenarios {
+  speaker = `{ "name": "a", "buffer_ms": 200, "clock": { "cold_ppm": 110 } }`
+  input = room_of(20, [speakers_of([speaker])])
+    .replace(`"hold_s": 1, "resync_ms": 3`, `"hold_s": 0.5, "resync_ms": 1`)
+    .replace(`{ "name": "g"`, `{ "name": "none", "kp": 0 }, { "name": "g"`)
+  with_tool(() => {
+    expect run_command("compare -", input) == CommandResult { stdout: two_strays }
+  })
+}
+
+const muted_since_a_pause = """
+  1 speaker for 8 s, seed 1
+
+         time to  longest  disagreement         offset         peak   lost    empty  missing
+  gains   lock s   mute s        rms ms  worst  rms ms  worst   ppm  locks  buffers       ms
+  g         1.77     4.00             -      -   0.000  0.000     0      0        0    0.000
+
+  Of the gains that locked every speaker:
+    quickest to lock:       g
+    closest to the picture: g
+
+  """
+
+test "a mute that a pause began isn't missing audio, even if an outage prolongs it" with scenarios {
+  paused = `"television": { "pauses": [{ "at_s": 3, "for_s": 1 }] }`
+  input = room_of(8, [speakers_of([speaker_with("a", [(3.5, 5.0)])]), paused])
+  with_tool(() => {
+    expect run_command("compare -", input) == CommandResult { stdout: muted_since_a_pause }
+  })
+}
