@@ -1,3 +1,6 @@
+import ./clock { Drift }
+import ./filter { Timing }
+import ./gate { LockRule }
 import ./network { Conditions }
 import ./room { SpeakerPlan, TelevisionPlan }
 import ./rooms
@@ -175,4 +178,97 @@ test "a trial keeps each run's own figures, which its seed reproduces" {
     expect run.figures
       == one_run(Room { ..room, seed: run.seed }, rooms.firm()).0.figures(room.stream)
   }
+}
+
+data Trouble { at: u8, length: u8 }
+
+fn periods(troubles: [Trouble]) -> List<Period> {
+  troubles.first_items(4).map(trouble => {
+    Period { start: Int(trouble.at) * 30ms, length: Int(trouble.length) * 5ms }
+  })
+}
+
+fn frames_of(room: Room, gains: Gains) -> List<Frame> {
+  var frames = List<Frame>()
+  _ = simulation.run(room, gains, frame => frames.push(frame))
+  frames
+}
+
+test "with no pauses, a speaker misses just the time since its first lock that it was silent" (
+  seed: u64,
+  lead_steps: u8,
+  loss: u8,
+  outages: List<Trouble>,
+) {
+  network = Conditions { audio_loss_percent: F64(loss) / 10.0, outages: periods(outages) }
+  room = Room {
+    ..rooms.with_speakers([SpeakerPlan { ..rooms.perfect(), network }]),
+    duration: 8s,
+    stream: Stream { lead: 30ms + Int(lead_steps % 16) * 10ms },
+    seed,
+  }
+
+  readings = frames_of(room, rooms.firm()).filter_map(frame => frame.speakers[0])
+  first_lock = readings.find_where(reading => not reading.is_muted) else readings.size
+  var silent = readings[first_lock..].count(reading => not reading.is_sounding)
+
+  // A gap is counted once it has been played, which one in the last step never is.
+  if readings.last() is some(last) and not last.is_muted and not last.is_sounding { silent -= 1 }
+  expect figures_on(room, rooms.firm(), seed).missing == silent * room.step
+}
+
+test "a longer outage never misses less audio" (at: u8, length: u8, longer_by: u8) {
+  missed = [Int(length), Int(length) + Int(longer_by)].map(steps => {
+    network = Conditions { outages: [Period { start: 2s + Int(at) * 1ms, length: steps * 10ms }] }
+    room = Room {
+      ..rooms.with_speakers([SpeakerPlan { ..rooms.perfect(), network }]),
+      duration: 6s,
+    }
+
+    figures_on(room, rooms.firm(), 1).missing
+  })
+
+  expect missed[0] <= missed[1]
+}
+
+test "missing audio is the gaps, and the whole of each mute that follows a counted lost lock" (
+  seed: u64,
+  drift: i8,
+  hold_steps: u8,
+  pauses: List<Trouble>,
+  outages: List<Trouble>,
+) {
+  // Locks are lost to the drift, to empty buffers and to old timestamps.
+  plans = [2ms, 60ms].map(delay => SpeakerPlan {
+    ..rooms.perfect(),
+    clock: Drift { cold_ppm: F64(drift) * 10.0 },
+    network: Conditions { delay, timing_loss_percent: 10.0, outages: periods(outages) },
+  })
+
+  room = Room {
+    ..rooms.with_speakers(plans),
+    duration: 8s,
+    seed,
+    lock: LockRule { tolerance: 1ms, hold: Int(hold_steps % 32) * 10ms, resync: 1ms },
+    timing: Timing { interval: 100ms, holdover: 250ms },
+    television: TelevisionPlan { pauses: periods(pauses) },
+  }
+
+  // This model looks ahead from each lost lock.
+  frames = frames_of(room, rooms.firm())
+  var gaps = 0, muted_steps = 0
+  for speaker in 0..plans.size {
+    readings = frames.filter_map(frame => frame.speakers[speaker])
+    for step in 1..frames.size {
+      if frames[step - 1].is_paused { continue }
+      gaps += readings[step].glitches.missing
+      if not readings[step].glitches.lost_lock { continue }
+
+      length = readings[step..].find_where(reading => not reading.is_muted) else frames.size - step
+      muted_steps += frames[step..step + length].count(frame => not frame.is_paused)
+    }
+  }
+
+  expect figures_on(room, rooms.firm(), seed).missing
+    == room.stream.length(F64(gaps)) + muted_steps * room.step
 }
