@@ -1,7 +1,9 @@
 # Notes
 
 ## Open questions about the spec
-None.
+- A speaker can get a lost lock back during a pause that it hasn't yet heard of, and is then muted by
+  the news. For "missing", being unmuted ends the first mute, and the second is one that a pause began.
+  "Longest mute" doesn't look inside pauses, so it joins the two. Should it end there too?
 
 ## Rules that must always hold
 1. Every sample delivered to a speaker is counted exactly once, as consumed, dropped or buffered.
@@ -29,6 +31,8 @@ None.
     played twice.
 14. On the same seed, repeating leaves the originals and the timing messages with just the delays and
     losses that they had.
+15. All the time that a speaker stays muted after a counted lost lock, outside pauses, is missing
+    audio, counted once.
 
 ## Other rules that a user would notice
 - Joins, pauses and resumptions take effect at the next step. A pause that falls between two steps
@@ -64,6 +68,7 @@ None.
   repeats. A `repeat_after_ms` that's `null` counts as left out.
 - A lock that's lost to an empty buffer or to old timestamps is the link's doing, so it doesn't count
   against any gains. Disagreement and offset are ranked by rms, to the microsecond.
+- A lost lock is counted unless it's lost in a pause. The mute after it is measured in whole steps.
 - A speaker can be unmuted and have only gaps to play. It then has no offset, which meets any target for
   it, though the gaps count against `missing_ms`. In `tune`, gains that were never heard rank last, and
   can still be chosen.

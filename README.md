@@ -37,7 +37,7 @@ controller corrects its playback rate, within your limits on audible changes.
 | peak ppm | the largest correction of an unmuted speaker's rate |
 | lost locks | how often a speaker muted itself, other than for a pause |
 | empty buffers | how many of those were because it ran out of audio |
-| missing | audio that an unmuted speaker should have played, and didn't have |
+| missing | audio that an unmuted speaker didn't have in time, and the mute after each lost lock |
 
 A muted speaker has no offset, so gains could look good just by keeping speakers quiet. A set is *left
 out for muting* if either of these holds:
@@ -208,6 +208,11 @@ Both `limits` cover the correction alone, and not the clock's own drift. So a sp
 | targets | `lock_s`, `mute_s` | no limit | the most time to lock, and the longest mute, that any one run may have |
 | | `disagreement_ms`, `offset_ms` | no limit | the same for the worst of each, and not the rms |
 | | `lost_locks`, `missing_ms` | no limit | the same for the totals over the speakers |
+
+`missing_ms` covers gaps, and the mute after each lost lock until the speaker is unmuted or the run ends,
+leaving out pauses. No other mute is missing audio: neither the wait for a first lock, nor a mute that a
+pause began, even if an outage prolongs it for the rest of the run. So set `lock_s` to catch the first
+kind, and `mute_s` to catch the second.
 
 ## What's proved, and what's tested
 These are proved of every step of a speaker, for every input, unless the step panics:

@@ -389,10 +389,10 @@ test "figures that equal their targets pass, and the first of two equal sets win
 const none_passed = """
   2 speakers for 30 s, 3 runs from seed 1
 
-           runs   first  time to  longest  disagreement    offset   lost  missing  offset
-  gains  passed  failed   lock s   mute s      worst ms  worst ms  locks       ms  rms ms
-  quick       0       1     2.79    *2.50         0.222    *0.124      1  *40.000   0.032
-  0/0         0       1   *never     0.00             -         -      0    0.000       -
+           runs   first  time to  longest  disagreement    offset   lost    missing  offset
+  gains  passed  failed   lock s   mute s      worst ms  worst ms  locks         ms  rms ms
+  quick       0       1     2.79    *2.50         0.222    *0.124      1  *2540.000   0.032
+  0/0         0       1   *never     0.00             -         -      0      0.000       -
 
   No gains passed every run.
 
@@ -543,17 +543,32 @@ test "copies fill as much of an outage as they outlast" with scenarios {
       0.05,
       "firm      1.77     0.00             -      -   0.000  0.000     0      0        0   20.000",
     ),
-    (
-      60,
-      0.12,
-      "firm      1.77     1.06             -      -   0.000  0.000     0      1        1   10.000",
-    ),
   )
 
   input = repeating_after(wait_ms, [speaker_with("rear", [(3.0, outage_s)])])
   stdout = one_repeated.replace("ROW", row)
   with_tool(() => {
     expect run_command("compare -", input) == CommandResult { stdout }
+  })
+}
+
+const beyond_copies = """
+  1 speaker for 5 s, seed 1
+
+         time to  longest  disagreement         offset         peak   lost    empty   missing
+  gains   lock s   mute s        rms ms  worst  rms ms  worst   ppm  locks  buffers        ms
+  firm      1.77     1.06             -      -   0.000  0.000     0      1        1  1070.000
+
+  Of the gains that locked every speaker:
+    quickest to lock:       firm
+    closest to the picture: firm
+
+  """
+
+test "an outage that outlasts the lead empties the buffer, even with copies" with scenarios {
+  input = repeating_after(60, [speaker_with("rear", [(3.0, 0.12)])])
+  with_tool(() => {
+    expect run_command("compare -", input) == CommandResult { stdout: beyond_copies }
   })
 }
 

@@ -5,7 +5,7 @@ import ./buffer { Buffer }
 import ./controller { Gains }
 import ./muting
 import ./room { Room }
-import ./score { Runs, Score, Trial }
+import ./score { Runs, Score, Trial, missing }
 import ./targets { Targets }
 import ./tuning { Choice, Verdict }
 import ./units
@@ -151,7 +151,7 @@ fn speaker_table(room: Room, score: Score) -> Text {
       ppm(speaker.peak_correction_ppm),
       "{speaker.lost_locks}",
       "{speaker.empty_buffers}",
-      milliseconds(room.stream.length(F64(speaker.missing))),
+      milliseconds(missing([speaker], room.stream)),
       milliseconds(speaker.least_buffered),
     ])
   }

@@ -227,7 +227,8 @@ test "each figure is printed in its own column" {
     peak_correction_ppm: 3.0,
     lost_locks: 5,
     empty_buffers: 4,
-    missing: 6 * 48,
+    gaps: 2 * 48,
+    lost_mute: 4ms,
     least_buffered: 7ms,
   }
 
@@ -237,7 +238,8 @@ test "each figure is printed in its own column" {
     peak_correction_ppm: 30.0,
     lost_locks: 50,
     empty_buffers: 40,
-    missing: 60 * 48,
+    gaps: 20 * 48,
+    lost_mute: 40ms,
   }
 
   score = Score { speakers: [first, second] }

@@ -48,14 +48,24 @@ pub data SpeakerScore {
   lost_locks: Size = 0,
   strays: Size = 0,  // locks that were lost to a large estimate, and not to the link
   empty_buffers: Size = 0,
-  missing: Size = 0,
+  gaps: Size = 0,              // samples that were due while it was unmuted, and weren't there
+  lost_mute: Duration = 0s,    // all the time that it stayed muted after those lost locks
+  is_lock_lost: Bool = false,  // it hasn't been unmuted since the last of them
+}
+
+// The audio that these speakers missed between them.
+pub fn missing(speakers: [SpeakerScore], stream: Stream) -> Duration {
+  var total = stream.length(F64(speakers.sum(speaker => speaker.gaps)))
+  for speaker in speakers { total += speaker.lost_mute }
+  total
 }
 
 // Counts what went wrong in the step that led up to a reading.
 fn SpeakerScore.add_glitches(edit self, reading: Reading) {
-  @missing += reading.glitches.missing
+  @gaps += reading.glitches.missing
   if reading.glitches.lost_lock {
     @lost_locks += 1
+    @is_lock_lost = true
     if reading.estimate is not none { @strays += 1 }
   }
 
@@ -70,6 +80,7 @@ fn SpeakerScore.add(edit self, reading: Reading, step: Duration) {
   if reading.is_muted {
     @muted_for += step
     if @time_to_lock is not none { @longest_mute = max(@longest_mute, @muted_for) }
+    if @is_lock_lost { @lost_mute += step }
     return
   }
 
@@ -100,10 +111,12 @@ fn Score.new(speaker_count: Size) -> Score {
 }
 
 fn Score.add(edit self, frame: Frame, step: Duration) {
-  if not @was_paused {
-    for at, joined in frame.speakers {
-      if joined is some(reading) { @speakers[at].add_glitches(reading) }
-    }
+  for at, joined in frame.speakers {
+    reading = joined else continue
+    if not @was_paused { @speakers[at].add_glitches(reading) }
+
+    // It may get its lock back in a pause that it hasn't heard of yet.
+    if not reading.is_muted { @speakers[at].is_lock_lost = false }
   }
 
   @was_paused = frame.is_paused
@@ -173,7 +186,7 @@ pub fn Score.figures(self, stream: Stream) -> Figures {
     disagreement: @disagreement.worst,
     offset: @offset.worst,
     lost_locks: @lost_locks(),
-    missing: stream.length(F64(@speakers.sum(speaker => speaker.missing))),
+    missing: missing(@speakers, stream),
   }
 }
 

@@ -113,7 +113,20 @@ test "a mute that never ends still counts, along with what caused it" {
 
   speaker = score.speakers[0]
   expect (speaker.longest_mute, speaker.least_buffered) == (2s, 0s)
-  expect (score.lost_locks(), speaker.empty_buffers, speaker.missing) == (1, 1, 7)
+  expect (score.lost_locks(), speaker.empty_buffers, speaker.gaps) == (1, 1, 7)
+  expect speaker.lost_mute == 2s
+}
+
+test "a pause doesn't end the mute after a lost lock, unless the speaker is unmuted in it" {
+  (in_pause, lost_mute) = each((muted(), 3s), (heard(0s), 1s))
+  var score = Score(1)
+  score.show([heard(0s)])
+  score.show([Reading { ..muted(), glitches: Glitches { lost_lock: true } }])
+  score.pause([in_pause])
+  score.pause([muted()])
+  for _ in 0..2 { score.show([muted()]) }
+  score.show([heard(0s)])
+  expect (score.speakers[0].lost_mute, score.speakers[0].longest_mute) == (lost_mute, 3s)
 }
 
 fn with_pause(take network: Conditions, pause: Period) -> Room {
@@ -124,10 +137,10 @@ fn with_pause(take network: Conditions, pause: Period) -> Room {
   }
 }
 
-// The samples that the first speaker missed, its lost locks and its empty buffers.
+// The samples in the first speaker's gaps, its lost locks and its empty buffers.
 fn glitches_in(room: Room) -> (Size, Size, Size) {
   speaker = one_run(room, rooms.firm()).0.speakers[0]
-  (speaker.missing, speaker.lost_locks, speaker.empty_buffers)
+  (speaker.gaps, speaker.lost_locks, speaker.empty_buffers)
 }
 
 test "a buffer that runs empty in the last step before a pause is counted" {

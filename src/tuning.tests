@@ -63,7 +63,7 @@ test "the choice is confirmed just if it also passes on each of the next seeds" 
   seeds = List.filled_by(2 * runs, at => seed +% u64(at))
   failed = seeds.filter(each_seed => {
     speaker = score.one_run(Room { ..room, seed: each_seed }, rooms.firm()).0.speakers[0]
-    speaker.time_to_lock is none or speaker.missing > 480
+    speaker.time_to_lock is none or score.missing([speaker], room.stream) > 10ms
   })
 
   expect verdict.is_confirmed() == failed.is_empty()
