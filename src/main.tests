@@ -815,3 +815,83 @@ test "a mute that a pause began isn't missing audio, even if an outage prolongs 
     expect run_command("compare -", input) == CommandResult { stdout: muted_since_a_pause }
   })
 }
+
+const early_pause = """
+  g (kp 0.5, ki 0.05): 1 speaker for 5 s, seed 1
+
+           time to  longest   offset                peak   lost    empty  missing     lowest
+  speaker   lock s   mute s  mean ms    rms  worst   ppm  locks  buffers       ms  buffer ms
+  a           0.58     0.00    0.000  0.000  0.000     0      0        0    0.000     90.000
+
+             samples                               dropped  for lack   by a
+  speaker  delivered  consumed  dropped  buffered  as late   of room   jump
+  a           191040    166560    20160      4320        0         0  20160
+
+  """
+
+test "after an early pause, a buffer as long as the lead has room for every packet" with scenarios {
+  paused = `"television": { "pauses": [{ "at_s": 0.5, "for_s": 1 }] }`
+  input = room_of(5, [speakers_of([speaker_with("a", [(1.5, 0.005)])]), paused])
+    .replace(`"hold_s": 1`, `"hold_s": 0.05`)
+    .replace(`"buffer_ms": 200`, `"buffer_ms": ` + each("100", "400"))
+  with_tool(() => {
+    expect run_command("show - g", input) == CommandResult { stdout: early_pause }
+  })
+}
+
+// The samples that the only speaker of a room drops for lack of room.
+fn dropped_for_room(room: Str) -> Text {
+  row = run_command("show - g", input: room).stdout.lines()[8]
+  row.words().list()[6]
+}
+
+const pause_in_an_outage = """
+  1 speaker for 6 s, 10 runs from seed 1
+
+           runs   first  time to  longest  disagreement    offset   lost   missing  offset
+  gains  passed  failed   lock s   mute s      worst ms  worst ms  locks        ms  rms ms
+  g          10       -     1.77     1.32             -     0.000      1  1330.000   0.000
+
+  Chosen: g
+  Confirmed: passed 10 of 10 fresh runs from seed 11.
+
+  """
+
+test "in a pause, copies whose time has passed don't crowd out those that are needed"
+    with scenarios {
+  paused = `"television": { "pauses": [{ "at_s": 3.4, "for_s": 1 }] }`
+  targets = `"targets": { "mute_s": 1.35 }`
+  input = room_of(6, [speakers_of([speaker_with("a", [(3.0, 0.5)])]), paused, targets])
+    .replace(`"lead_ms": 100`, `"lead_ms": 100, "repeat_after_ms": 500`)
+    .replace(`"buffer_ms": 200`, `"buffer_ms": ` + each("100", "200"))
+  with_tool(() => {
+    expect dropped_for_room(input) == "0"
+    expect run_command("tune -", input) == CommandResult { stdout: pause_in_an_outage }
+  })
+}
+
+const hidden_resumption = """
+  1 speaker for 7 s, seed 1
+
+         time to  longest  disagreement         offset         peak   lost    empty  missing
+  gains   lock s   mute s        rms ms  worst  rms ms  worst   ppm  locks  buffers       ms
+  g         0.77     0.52             -      -   0.000  0.000     0      0        0    0.000
+
+  Of the gains that locked every speaker:
+    quickest to lock:       g
+    closest to the picture: g
+
+  """
+
+test "what was buffered before a resumption that an outage hid makes way for copies"
+    with scenarios {
+  pauses = `"television": { "pauses": [{ "at_s": 2, "for_s": 1 }, { "at_s": 3.49, "for_s": 1 }] }`
+  input = room_of(7, [speakers_of([speaker_with("a", [(3.0, 0.5)])]), pauses])
+    .replace(`"lead_ms": 100`, `"lead_ms": 100, "repeat_after_ms": 80`)
+    .replace(`"hold_s": 1`, `"hold_s": 0`)
+    .replace(`"buffer_ms": 200`, `"buffer_ms": ` + each("100", "120"))
+  with_tool(() => {
+    expect dropped_for_room(input) == "0"
+    expect run_command("compare -", input) == CommandResult { stdout: hidden_resumption }
+  })
+}

@@ -19,3 +19,8 @@ sed -n '/^    4 speakers for 600 s/,/closest to the picture/{s/^    //;p;/closes
 sed 's/"lock": {[^}]*}/"lock": { "tolerance_ms": 0.05, "hold_s": 5, "resync_ms": 1 }/' "$room" > strict.json
 "$PROGRAM" compare strict.json --seed 0 > strict
 test "$(grep ':.*ringing' strict | cut -d: -f1)" = '  left out for muting'
+
+# A pause begins before the rear has an estimate. With this seed, its first packet afterwards is late.
+sed 's/"pauses": \[/&{ "at_s": 120.7, "for_s": 5 }, /' "$room" > early.json
+"$PROGRAM" show early.json firm --seed 10 > early
+test "$(tail -n 1 early | awk '{ print $1, $7 }')" = 'rear 0'
