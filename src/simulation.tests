@@ -547,3 +547,61 @@ test "on a sound link, copies change nothing that's heard, even with a buffer th
     == readings(room, firm()).map(reading => Reading { ..reading, input: untold })
   expect run(repeated, firm(), _ => {})[0].no_room == run(room, firm(), _ => {})[0].no_room
 }
+
+// Pauses and outages that are close enough together to overlap, from the start of a run.
+fn crowded(troubles: [Trouble]) -> List<Period> {
+  troubles.first_items(4).map(trouble => {
+    Period { start: Int(trouble.at) * 10ms, length: Int(trouble.length) * 3ms }
+  })
+}
+
+test "a buffer two steps longer than the lead only runs out of room if its speaker plays behind" (
+  seed: u64,
+  step_ms: StepMs,
+  lead_ms: u8,
+  repeat_ms: u8,
+  drift: i8,
+  television_drift: i8,
+  delay: u8,
+  return_delay: u8,
+  jitter: u8,
+  loss: u8,
+  pauses: List<Trouble>,
+  outages: List<Trouble>,
+) {
+  step = step_ms * 1ms
+  lead = Int(lead_ms) * 1ms + 1ms
+  plan = SpeakerPlan {
+    ..perfect(),
+    buffer: lead + step * 2,
+    clock: Drift { cold_ppm: F64(drift) * 3.0 },
+    network: Conditions {
+      delay: Int(delay) * 200us,
+      return_delay: Int(return_delay) * 200us,
+      jitter: Int(jitter) * 200us,
+      audio_loss_percent: F64(loss) / 5.0,
+      outages: crowded(outages),
+    },
+  }
+
+  clock = Drift { cold_ppm: F64(television_drift) * 3.0 }
+  room = Room {
+    ..rooms.with_speakers([plan]),
+    duration: 4s,
+    step,
+    seed,
+    stream: Stream { lead },
+    television: TelevisionPlan { clock, pauses: crowded(pauses) },
+  }
+
+  for each_room in [room, repeating(room, Int(repeat_ms) * 3ms + 1ms)] {
+    all = readings(each_room, firm())
+    var twin = Speaker(settings_of(each_room, 0, firm()), all[0].input.now), was_behind = false
+    for reading in all {
+      no_room = twin.buffer.no_room
+      _ = twin.step(reading.input.now, reading.input.inbox)
+      expect twin.buffer.no_room == no_room or was_behind
+      was_behind = reading.offset is some(offset) and offset < -step / 2
+    }
+  }
+}

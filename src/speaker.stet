@@ -145,6 +145,17 @@ pub fn Speaker.step(edit self, now: Duration, inbox: [Message]) -> Glitches {
     receiver.just_consumed == receiver.consumed - old @buffer.consumed
   }
 
+  // Old audio never crowds out a packet. There's room for every one if the buffer reaches from
+  // where the speaker was to the newest audio, or if it was stopped and holds a lead and this step.
+  claim if @newest - old @buffer.cursor <= @buffer.capacity {
+    @buffer.no_room == old @buffer.no_room
+  }
+
+  claim if not old @is_playing
+      and @stream.whole_samples(@stream.lead + (now - old @estimate.at)) <= @buffer.capacity {
+    @buffer.no_room == old @buffer.no_room
+  }
+
   // An empty buffer costs the lock, and only a speaker that goes quiet has lost it.
   claim if result.ran_empty { result.lost_lock }
   claim if result.lost_lock { not old @gate.is_muted and @gate.is_muted }

@@ -186,13 +186,19 @@ type Delivery = prompt | delayed | lost
 // A delayed packet arrives just after the next prompt one.
 data Turn { length_ms: StepMs, is_paused: Bool, delivery: Delivery }
 
-// How many samples of these packets there's no room for, in a step of this length.
-fn Speaker.overflow(self, length: Duration, packets: [Packet]) -> Int {
+// How many samples of these packets there's no room for, in a step of this length. `picture` is
+// the sample that the picture was at as the step began, or where it has paused.
+fn Speaker.overflow(self, length: Duration, picture: Int, packets: [Packet]) -> Int {
   due = @stream.progress(@phase, length, @controller.correction_ppm).samples
-  cursor = @buffer.cursor + if @is_playing { due } else { 0 }
+  cursor = if @is_playing { @buffer.cursor + due } else { max(@buffer.cursor, picture) }
 
-  // All that's buffered as the step begins takes up room, whether or not it's then consumed.
+  // All that's buffered as the step begins takes up room, whether or not it's then consumed, unless
+  // the speaker is stopped and its time has passed.
   var room = @buffer.capacity - @buffer.buffered, dropped = 0
+  if not @is_playing {
+    for sample in @buffer.cursor..cursor { room += Int(@buffer.holds(sample)) }
+  }
+
   for packet in packets {
     timely = max(packet.samples.end - max(packet.samples.first, cursor), 0)
     if timely <= room { room -= timely } else { dropped += timely }
@@ -201,7 +207,7 @@ fn Speaker.overflow(self, length: Duration, packets: [Packet]) -> Int {
   dropped
 }
 
-test "a packet is dropped just when it doesn't fit beside what's buffered and what was just consumed" (
+test "a packet is dropped just when it doesn't fit beside what's needed and what was just consumed" (
   buffer_ms: BufferMs,
   turns: List<Turn>,
 ) {
@@ -209,8 +215,10 @@ test "a packet is dropped just when it doesn't fit beside what's buffered and wh
   _ = bench.run(each(500ms, 2s))  // After the shorter of these, it's still muted.
   for turn in turns {
     length = turn.length_ms * 1ms
+    var picture = bench.television.timeline.position_at(1h + bench.now).ms()
     bench.now += length
     packet = bench.television.step(1h + bench.now, not turn.is_paused)
+    if turn.is_paused { picture = packet.timeline.position.ms() }
     var packets = List<Packet>()
     match turn.delivery {
       :prompt => packets = [packet] + replace(edit delayed, [])
@@ -218,7 +226,7 @@ test "a packet is dropped just when it doesn't fit beside what's buffered and wh
       :lost => {}
     }
 
-    no_room = bench.speaker.buffer.no_room + bench.speaker.overflow(length, packets)
+    no_room = bench.speaker.buffer.no_room + bench.speaker.overflow(length, picture, packets)
     exchange = Exchange { asked: bench.now, answered: 1h + bench.now, received: bench.now }
     inbox = packets.map(arrived => Message.audio(arrived)) + [:timing(exchange)]
     _ = bench.speaker.step(bench.now, inbox)
