@@ -4,6 +4,9 @@
 - A speaker can get a lost lock back during a pause that it hasn't yet heard of, and is then muted by
   the news. For "missing", being unmuted ends the first mute, and the second is one that a pause began.
   "Longest mute" doesn't look inside pauses, so it joins the two. Should it end there too?
+- Rules 10 and 16 clash if two steps round to too few samples, and rule 10 wins. At 100 samples a second
+  and steps of 1 ms, a buffer of 102 ms holds just the 10 samples of a 100 ms lead, and with no delay it
+  drops some. Should such a room be refused?
 
 ## Rules that must always hold
 1. Every sample delivered to a speaker is counted exactly once, as consumed, dropped or buffered.
@@ -33,6 +36,8 @@
     losses that they had.
 15. All the time that a speaker stays muted after a counted lost lock, outside pauses, is missing
     audio, counted once.
+16. A speaker that never plays more than half a step behind the picture drops nothing for lack of room
+    if its buffer is two steps longer than the lead, whatever the pauses, outages, jitter and copies.
 
 ## Other rules that a user would notice
 - Joins, pauses and resumptions take effect at the next step. A pause that falls between two steps
@@ -42,6 +47,10 @@
 - The program is under way when the run starts, so a speaker's first audio is due one lead later.
 - A speaker has no estimate until it has had four replies. Until then it keeps the newest audio, and
   what it lets go counts as dropped by a jump.
+- A stopped speaker that knows the time, and has no room for a packet, first jumps over audio whose time
+  had passed as the step began, but keeps all that fits beside the newest. If its buffer is less than a
+  step longer than the lead, its estimate says what has passed. Otherwise all that doesn't fit has, so a
+  speaker whose estimate is further behind than its buffer reaches doesn't start until that improves.
 - A speaker is muted again when its estimate passes the resync limit, when its timestamps are too old
   to trust, when its buffer runs empty, and at a pause. Each time it has to earn its lock again, so
   every pause is followed by a short silence.

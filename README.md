@@ -58,7 +58,14 @@ worst of any run. To look into one run:
 If you're choosing a buffer, look in `show` for samples dropped for lack of room. The size at which
 there are none errs on the safe side, and can be up to a step more than a device needs, because the
 samples that a speaker consumed in a step still take up room for that step's packets. With a lead of
-100 ms and a delay of 2, a device has to hold 98 ms, and here it takes 100.
+100 ms and a delay of 2, a device has to hold 98 ms, and here it takes 100. Audio whose time has passed
+doesn't add to that, since a stopped speaker jumps over it to make room. So choose by a run in which the
+speaker locks and stays close to the picture: one that can't tell where the picture is may just let audio
+go, and drop none for lack of room.
+
+A buffer two steps longer than the lead is always enough, whatever the pauses, outages, jitter and copies,
+if its speaker never plays more than half a step behind the picture, even while it's muted. That goes for
+steps of at least three samples and 10 microseconds, as rounding can use up a shorter one.
 
 A positive offset means that the sound is early. A room named `-` is read from standard input. The
 exit code is 1 for a mistake in the room or an unknown name of gains, and 2 for a bad command line or
@@ -153,8 +160,9 @@ longer wait helps with outages: to save all that an outage loses, the wait has t
 length plus the delay.
 
 In `show`, both copies count as delivered, so about half of the samples are dropped. One that isn't
-needed is dropped "as late" if its time has passed, and otherwise "as a duplicate", in a column that
-only these rooms have. It takes no room, and never counts as dropped for lack of it.
+needed is dropped "as late" or "by a jump" if its time has passed, and otherwise "as a duplicate", in a
+column that only these rooms have. A duplicate takes no room, and never counts as dropped for lack of it.
+A stopped speaker may keep a copy whose time has passed, but only until it needs the room.
 
 ## Describing a room
 A room is a JSON file, like [examples/living-room.json](examples/living-room.json). A name ends with

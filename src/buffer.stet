@@ -63,6 +63,15 @@ pub spec fn Buffer.held_before(self, sample: Int) -> Int {
 // that step's packets may have arrived before any of them was played.
 pub fn Buffer.begin_step(edit self) { @just_consumed = 0 }
 
+// Whether `receive` would drop this packet for lack of room.
+pub fn Buffer.lacks_room_for(self, packet: Span) -> Bool {
+  timely = packet.part_from(@cursor)
+  timely.size() > @free() and not @has_any_of(timely)
+}
+
+fn Buffer.free(self) -> Int { @capacity - @buffered - @just_consumed }
+fn Buffer.has_any_of(self, samples: Span) -> Bool { @spans.any(span => span.overlaps(samples)) }
+
 // Keeps the part of a packet that's still ahead of the cursor, if that's new and there's room for
 // all of it. The television's packets are equal or apart, so one that repeats a sample has no new
 // one.
@@ -95,12 +104,12 @@ pub fn Buffer.receive(edit self, packet: Span) {
     if span.overlaps(timely) { (old self).holds(max(span.first, timely.first)) }
   }
 
-  if @spans.any(span => span.overlaps(timely)) {
+  if @has_any_of(timely) {
     @duplicate += timely.size()
     return
   }
 
-  if timely.size() > @capacity - @buffered - @just_consumed {
+  if timely.size() > @free() {
     @no_room += timely.size()
     return
   }

@@ -86,8 +86,10 @@ test "the ledger matches a model that follows every sample" (actions: List<Actio
     near = max(model.cursor - 3, 0)
     match action {
       :receive(ahead, size) => {
-        buffer.receive(Span { first: near + ahead, end: near + ahead + size })
-        model.receive(near + ahead, near + ahead + size, 10)
+        packet = Span { first: near + ahead, end: near + ahead + size }
+        model.receive(packet.first, packet.end, 10)
+        expect buffer.lacks_room_for(packet) == (model.count(:no_room) > buffer.no_room)
+        buffer.receive(packet)
       }
       :play(count) => {
         before = model.count(:consumed)

@@ -605,3 +605,17 @@ test "a buffer two steps longer than the lead only runs out of room if its speak
     }
   }
 }
+
+test "a speaker whose buffer is too small still starts, and drops audio, even if it's behind" {
+  (buffer, clock, network) = each(
+    (70ms, Drift {}, Conditions { delay: 40ms, return_delay: 0s }),
+    (100ms, Drift { cold_ppm: -50.0, warm_ppm: -200.0 }, Conditions { delay: 0s }),
+    (50ms, Drift { cold_ppm: -50.0, warm_ppm: -200.0 }, Conditions { delay: 0s }),
+  )
+
+  plan = SpeakerPlan { ..perfect(), buffer, clock, network }
+  room = Room { ..rooms.with_speakers([plan]), duration: 3s }
+  all = readings(room, firm())
+  expect all[100].offset is some(offset) and offset < 0s
+  expect not all[200].is_muted and run(room, firm(), _ => {})[0].no_room > 0
+}

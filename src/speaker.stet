@@ -206,6 +206,7 @@ fn Speaker.adjust(edit self, now: Duration, inbox: [Message]) {
   claim @buffer.consumed == old @buffer.consumed and @estimate.at == now and @stream == old @stream
   claim @buffer.delivered == old @buffer.delivered + inbox.sum(message => samples_in(message))
 
+  elapsed = now - @estimate.at
   knew_time = @filter.television_time(now) is not none
   for at, message in inbox {
     invariant @buffer.delivered
@@ -216,11 +217,10 @@ fn Speaker.adjust(edit self, now: Duration, inbox: [Message]) {
 
     match message {
       :timing(exchange) => @filter.add(exchange)
-      :audio(packet) => @receive(packet, knew_time)
+      :audio(packet) => @receive(packet, elapsed, knew_time)
     }
   }
 
-  elapsed = now - @estimate.at
   target = @target(now)
   error = if @is_playing { target.map(position => @position() - position) } else { none }
   @estimate = Estimate { at: now, error }
@@ -234,19 +234,38 @@ fn Speaker.adjust(edit self, now: Duration, inbox: [Message]) {
   }
 }
 
-fn Speaker.receive(edit self, packet: Packet, knew_time: Bool) {
+fn Speaker.receive(edit self, packet: Packet, elapsed: Duration, knew_time: Bool) {
   if @timeline is not some(known) or packet.timeline.is_newer_than(known) {
     @timeline = packet.timeline
     @is_playing = false
   }
 
-  // Until it knows the time, it can't tell what's due, so it keeps the newest audio.
+  // A stopped speaker plays nothing, so it has to jump to make room. Until it knows the time, it
+  // can't tell what's due, so it keeps the newest audio. After that, it keeps what it may need.
   @newest = max(@newest, packet.samples.end)
-  if not @is_playing and not knew_time and @newest > @buffer.capacity {
-    @buffer.skip_to(@newest - @buffer.capacity)
+  if not @is_playing and @newest > @buffer.capacity {
+    oldest_that_fits = @newest - @buffer.capacity
+    if not knew_time {
+      @buffer.skip_to(oldest_that_fits)
+    } else if @buffer.lacks_room_for(packet.samples) {
+      @make_room(oldest_that_fits, elapsed)
+    }
   }
 
   @buffer.receive(packet.samples)
+}
+
+// Jumps toward `sample`, but only over audio whose time had passed as this step began. If it jumped
+// over what it's waiting for, it would never start, and would hide a buffer that's too small.
+fn Speaker.make_room(edit self, sample: Size, elapsed: Duration) {
+  // Audio is sent just a lead ahead, so what doesn't fit in a buffer this long has passed, however
+  // wrong its estimate is.
+  if @stream.whole_samples(@stream.lead + elapsed) <= @buffer.capacity {
+    @buffer.skip_to(sample)
+  } else if @timeline is some(timeline) and @filter.television_time(@estimate.at) is some(began) {
+    passed = @stream.samples(timeline.position_at(max(began, timeline.since)))
+    @buffer.skip_to(stream.whole(min(passed, F64(sample))))
+  }
 }
 
 // Where it believes that the picture is, or none if that's paused or it can't tell.
