@@ -227,9 +227,10 @@ These are proved of every step of a speaker, for every input, unless the step pa
 - **Samples.** Every sample that's handed to a speaker is counted exactly once, as consumed, dropped
   or buffered. A buffer never holds a sample twice, or takes back one that it has passed.
 - **Room.** What a speaker has buffered, together with what it consumed in that step, never comes to
-  more than its buffer's size. A packet that fits by this rule is never dropped for lack of room. Old
-  audio takes up room until the speaker jumps over it, so this doesn't prove that a buffer longer than
-  the lead drops nothing. How soon a speaker jumps, and how far, is only tested.
+  more than its buffer's size. A packet that fits by this rule is never dropped for lack of room. Nor is
+  any packet, if the buffer reaches from where the speaker was to the newest audio, or if the speaker was
+  stopped and its buffer holds a lead and that step. That two steps more than the lead are therefore
+  enough is only tested, as is that a stopped speaker makes room only from audio whose time has passed.
 - **Copies.** If a packet is new to the buffer and fits, all of it that isn't late is kept until it's
   played or jumped over. A packet that repeats a buffered sample changes nothing that's buffered, and
   never counts as dropped for lack of room. That each copy is exact, and sent on time, is only tested.
@@ -280,6 +281,7 @@ replay it outside its room, to show that it acted only on what it was given.
 
 Also only tested: that each link and each kind of traffic has luck of its own, that the same file gives
 the same report, the clocks, the filter (against a textbook's), how well the controller steers (against
-control theory), reading a room, the figures in the reports, and which of the remaining sets is named
-best. test/run.sh, test/tune.sh and test/repeat.sh check the reports and the table of waits above.
+control theory), reading a room, the figures in the reports, including which mutes are missing audio, and
+which of the remaining sets is named best. test/run.sh, test/tune.sh and test/repeat.sh check the reports
+and the table of waits above.
 Overflow, and that no clock runs backward, are checked at run time.

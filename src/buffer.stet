@@ -13,9 +13,38 @@ fn Span.part_from(self, sample: Size) -> Span {
   Span { first: min(max(@first, sample), @end), end: @end }
 }
 
+// It's opaque so that the prover applies a rule about every sample wherever one is named.
+spec fn times_held(spans: [Span], sample: Int) -> Int {
+  opaque
+  spans.count(span => span.has(sample))
+}
+
+spec fn count_before(spans: [Span], sample: Int) -> Int {
+  spans.sum(span => max(min(span.end, sample) - span.first, 0))
+}
+
+// Spans that share no sample, and begin at `first` or later, have at most one for each position
+// before `end`.
+proof fn fit_between(spans: [Span], first: Size, end: Size) {
+  require first <= end, every span in spans { first <= span.first }
+  require every sample: Int { times_held(spans, sample) <= 1 }
+  claim count_before(spans, end) <= end - first
+  decreases end
+
+  if first < end {
+    fit_between(spans, first, end - 1)
+    one_more_sample(spans, end - 1)
+  }
+}
+
+proof fn one_more_sample(spans: [Span], sample: Size) {
+  claim count_before(spans, sample + 1) == count_before(spans, sample) + times_held(spans, sample)
+}
+
 pub type Buffer {
   pub readonly capacity: Size,
   pub readonly cursor: Size = 0,  // the next sample to play
+  pub readonly newest: Size = 0,  // the end of the latest audio that has arrived
   pub readonly delivered: Size = 0,
   pub readonly consumed: Size = 0,
   pub readonly late: Size = 0,       // dropped, since the cursor had passed them
@@ -33,7 +62,7 @@ pub type Buffer {
 
   // No sample is held twice, or held again once the cursor has passed it.
   claim every sample: Int { @spans.count(span => span.has(sample)) <= 1 }
-  claim every span in @spans { @cursor <= span.first }
+  claim every span in @spans { @cursor <= span.first and span.end <= @newest }
 
   // Once a sample has been kept, it's held until the cursor passes it, and never dropped for lack
   // of room.
@@ -55,9 +84,7 @@ pub fn Buffer.dropped(self) -> Int {
 
 pub fn Buffer.holds(self, sample: Int) -> Bool { @spans.any(span => span.has(sample)) }
 
-pub spec fn Buffer.held_before(self, sample: Int) -> Int {
-  @spans.sum(span => max(min(span.end, sample) - span.first, 0))
-}
+pub spec fn Buffer.held_before(self, sample: Int) -> Int { count_before(@spans, sample) }
 
 // Frees the room of the samples that were consumed in the last step. They keep it until now, since
 // that step's packets may have arrived before any of them was played.
@@ -66,11 +93,9 @@ pub fn Buffer.begin_step(edit self) { @just_consumed = 0 }
 // Whether `receive` would drop this packet for lack of room.
 pub fn Buffer.lacks_room_for(self, packet: Span) -> Bool {
   timely = packet.part_from(@cursor)
-  timely.size() > @free() and not @has_any_of(timely)
+  timely.size() > @capacity - @buffered - @just_consumed
+    and not @spans.any(span => span.overlaps(timely))
 }
-
-fn Buffer.free(self) -> Int { @capacity - @buffered - @just_consumed }
-fn Buffer.has_any_of(self, samples: Span) -> Bool { @spans.any(span => span.overlaps(samples)) }
 
 // Keeps the part of a packet that's still ahead of the cursor, if that's new and there's room for
 // all of it. The television's packets are equal or apart, so one that repeats a sample has no new
@@ -88,6 +113,10 @@ pub fn Buffer.receive(edit self, packet: Span) {
   claim @duplicate == old @duplicate + if is_new { 0 } else { ahead }
   claim @no_room == old @no_room + if is_new and not fits { ahead } else { 0 }
 
+  // It fits if there's room for every sample from the cursor to the newest.
+  claim @newest == max(old @newest, packet.end)
+  claim if @newest - @cursor + @just_consumed <= @capacity { @no_room == old @no_room }
+
   // Whichever copy of a packet is first to fit fills its place, and the other changes nothing.
   claim every sample: Int {
     @holds(sample)
@@ -95,7 +124,9 @@ pub fn Buffer.receive(edit self, packet: Span) {
         or (is_new and fits and packet.has(sample) and sample >= @cursor))
   }
 
+  lacks_room = @lacks_room_for(packet)
   timely = packet.part_from(@cursor)
+  @newest = max(@newest, packet.end)
   @delivered += packet.size()
   @late += packet.size() - timely.size()
   if timely.size() == 0 { return }
@@ -104,12 +135,13 @@ pub fn Buffer.receive(edit self, packet: Span) {
     if span.overlaps(timely) { (old self).holds(max(span.first, timely.first)) }
   }
 
-  if @has_any_of(timely) {
+  if @spans.any(span => span.overlaps(timely)) {
     @duplicate += timely.size()
     return
   }
 
-  if timely.size() > @free() {
+  if lacks_room {
+    proof fit_between(@spans + [timely], @cursor, @newest)
     @no_room += timely.size()
     return
   }

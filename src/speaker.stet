@@ -32,7 +32,6 @@ pub type Speaker {
   timeline: Timeline? = none,
   pub readonly is_playing: Bool = false,
   phase: Phase = 0.0,  // beyond the buffer's cursor
-  newest: Size = 0,    // the end of the latest audio that has arrived
   pub readonly request_interval: Duration,
   pub readonly next_request: Duration,
 }
@@ -147,7 +146,7 @@ pub fn Speaker.step(edit self, now: Duration, inbox: [Message]) -> Glitches {
 
   // Old audio never crowds out a packet. There's room for every one if the buffer reaches from
   // where the speaker was to the newest audio, or if it was stopped and holds a lead and this step.
-  claim if @newest - old @buffer.cursor <= @buffer.capacity {
+  claim if @buffer.newest - old @buffer.cursor <= @buffer.capacity {
     @buffer.no_room == old @buffer.no_room
   }
 
@@ -242,9 +241,9 @@ fn Speaker.receive(edit self, packet: Packet, elapsed: Duration, knew_time: Bool
 
   // A stopped speaker plays nothing, so it has to jump to make room. Until it knows the time, it
   // can't tell what's due, so it keeps the newest audio. After that, it keeps what it may need.
-  @newest = max(@newest, packet.samples.end)
-  if not @is_playing and @newest > @buffer.capacity {
-    oldest_that_fits = @newest - @buffer.capacity
+  newest = max(@buffer.newest, packet.samples.end)
+  if not @is_playing and newest > @buffer.capacity {
+    oldest_that_fits = newest - @buffer.capacity
     if not knew_time {
       @buffer.skip_to(oldest_that_fits)
     } else if @buffer.lacks_room_for(packet.samples) {
@@ -281,7 +280,7 @@ fn Speaker.try_to_start(edit self, target: Duration) {
   due = @stream.samples(target)
   if due < F64(@buffer.cursor) { return }
 
-  @buffer.skip_to(stream.whole(min(due, F64(@newest))))
+  @buffer.skip_to(stream.whole(min(due, F64(@buffer.newest))))
   @phase = due - due.floor()
   @is_playing = @buffer.holds(@buffer.cursor)
 }
