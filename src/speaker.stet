@@ -213,6 +213,11 @@ fn Speaker.adjust(edit self, now: Duration, inbox: [Message]) {
     invariant if @is_playing { old @is_playing }
     invariant if @is_playing { @buffer.cursor == old @buffer.cursor }
     invariant if @is_playing { @buffer.skipped == old @buffer.skipped }
+    invariant @buffer.cursor >= old @buffer.cursor
+    invariant if @buffer.newest - old @buffer.cursor + old @buffer.just_consumed
+        <= @buffer.capacity {
+      @buffer.no_room == old @buffer.no_room
+    }
 
     match message {
       :timing(exchange) => @filter.add(exchange)
