@@ -156,8 +156,10 @@ pause has held back.
 
 With the example's lead of 150 ms and the rear's delay of 4, the latest useful wait is 130 ms. That
 leaves only 6 ms for jitter, so one copy in twenty is late, and 110 or 120 does better. Short of that, a
-longer wait helps with outages: to save all that an outage loses, the wait has to be at least its
-length plus the delay.
+longer wait helps with outages, since a copy is lost too if it's sent in the outage or would arrive in it.
+A wait of the outage's length plus the delay gets every copy clear of it, jitter aside. Less may do,
+because packets are only sent at steps, and the wait is rounded up to them. With a delay of 2 ms, a wait
+of 21 saves all of a 30 ms outage at 3 s, though the same outage at 3.001 s takes a wait of over 30.
 
 In `show`, both copies count as delivered, so about half of the samples are dropped. One that isn't
 needed is dropped "as late" or "by a jump" if its time has passed, and otherwise "as a duplicate", in a

@@ -552,6 +552,16 @@ test "copies fill as much of an outage as they outlast" with scenarios {
   })
 }
 
+test "the wait that saves an outage depends on where that falls among the steps" with scenarios {
+  (start, wait_ms, missing) =
+    each((3.0, 20, "10.000"), (3.0, 21, "0.000"), (3.001, 30, "10.000"), (3.001, 31, "0.000"))
+
+  input = repeating_after(wait_ms, [speaker_with("rear", [(start, 0.03)])])
+  with_tool(() => {
+    expect run_command("compare -", input).stdout.lines()[4].words().last() == missing
+  })
+}
+
 const beyond_copies = """
   1 speaker for 5 s, seed 1
 
