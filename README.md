@@ -49,6 +49,10 @@ out for muting* if either of these holds:
 Only sets that locked every speaker are compared. If they're all left out, the verdict lists them and
 names no winner. A longer run may settle it, since the time to lock then counts for less.
 
+Each speaker needs to be on for much longer than it takes to lock, or a few seconds of its wait can decide
+the winner, with no warning. If the living room's rear joins at 590 s, 5 runs leave "firm" out for
+muting, though its rms figures are the best.
+
 With `--runs`, each rms covers all the runs, the last three columns are totals, and the rest are the
 worst of any run. To look into one run:
 

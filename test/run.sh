@@ -24,3 +24,7 @@ test "$(grep ':.*ringing' strict | cut -d: -f1)" = '  left out for muting'
 sed 's/"pauses": \[/&{ "at_s": 120.7, "for_s": 5 }, /' "$room" > early.json
 "$PROGRAM" show early.json firm --seed 10 > early
 test "$(tail -n 1 early | awk '{ print $1, $7 }')" = 'rear 0'
+
+# README.md warns that a speaker that joins just before the end can get the best gains left out.
+sed 's/"joins_at_s": 120/"joins_at_s": 590/' "$room" | "$PROGRAM" compare - --runs 5 > late
+grep -qx '  left out for muting:    firm' late
