@@ -1,4 +1,6 @@
 # Reviews
+Bugs 1 to 3 below have been fixed. A lost lock's mute now counts as missing audio, and README.md warns of
+a speaker that joins near the end. The owner left the other questions as they are.
 
 ## 2027-01-09, at 7125b36
 
