@@ -1,8 +1,10 @@
+import ./rooms { edited, period }
+
 const example: [u8] = embed "../examples/living-room.json"
 
 // Why the example is refused, once it's been edited.
 fn refusal(before: Str, after: Str) -> Text {
-  _ = parse(example.replace(before, after)) catch e { return e.message }
+  _ = parse(edited(example, before, after)) catch e { return e.message }
   "accepted"
 }
 
@@ -12,6 +14,65 @@ test "the example is read in its units, with defaults for what it leaves out" {
   expect room.speakers.map(speaker => speaker.joins_at) == [0s, 0s, 0s, 2m]
   expect room.speakers[3].network.outages == [Period { start: 330s, length: 100ms }]
   expect room.gains[1] == Gains { name: "no-integral", kp: 0.4, ki: 0.0 }
+}
+
+// A Room that's written as JSON reads back whatever its fields are called. So this file is spelled
+// out, to hold the reader to README.md's names and units.
+const every_name = """
+  \{
+    "duration_s": 81.46, "step_ms": 2, "seed": 3,
+    "stream": \{ "sample_rate": 4, "lead_ms": 5, "repeat_after_ms": 6 },
+    "limits": \{ "max_correction_ppm": 7, "max_slew_ppm_per_s": 8 },
+    "lock": \{ "tolerance_ms": 0.15, "hold_s": 0.05, "resync_ms": 9 },
+    "timing": \{ "interval_ms": 10, "holdover_s": 0.4, "noise_ms": 11, "wander_ppm": 12 },
+    "television": \{ "clock": \{ "cold_ppm": 13 }, "pauses": [\{ "at_s": 3.001, "for_s": 14 }] },
+    "speakers": [\{
+      "name": "a", "buffer_ms": 15, "joins_at_s": 16,
+      "clock": \{ "cold_ppm": -17, "warm_ppm": 18, "warm_up_s": 19 },
+      "network": \{
+        "delay_ms": 20, "return_delay_ms": 21, "jitter_ms": 0.1,
+        "timing_loss_percent": 22, "audio_loss_percent": 23,
+        "outages": [\{ "at_s": 24, "for_s": 0.005 }]
+      }
+    }],
+    "gains": [\{ "name": "g", "kp": 25, "ki": 26 }]
+  }
+  """
+
+test "each name in the file is read into its own field, in its own unit" {
+  speaker = SpeakerPlan {
+    name: "a",
+    buffer: 15ms,
+    joins_at: 16s,
+    clock: Drift { cold_ppm: -17.0, warm_ppm: 18.0, warm_up: 19s },
+    network: Conditions {
+      delay: 20ms,
+      return_delay: 21ms,
+      jitter: 100us,
+      timing_loss_percent: 22.0,
+      audio_loss_percent: 23.0,
+      outages: [period(24s, 5ms)],
+    },
+  }
+
+  expect parse(every_name) == Room {
+    duration: 81_460ms,
+    step: 2ms,
+    seed: 3,
+    stream: Stream { sample_rate: 4, lead: 5ms, repeat_after: 6ms },
+    limits: Limits { max_correction_ppm: 7.0, max_slew_ppm_per_s: 8.0 },
+    lock: LockRule { tolerance: 150us, hold: 50ms, resync: 9ms },
+    timing: Timing { interval: 10ms, holdover: 400ms, noise: 11ms, wander_ppm: 12.0 },
+    television: TelevisionPlan { clock: Drift { cold_ppm: 13.0 }, pauses: [period(3001ms, 14s)] },
+    speakers: [speaker],
+    gains: [Gains { name: "g", kp: 25.0, ki: 26.0 }],
+  }
+}
+
+const smallest: [u8] = embed "../examples/smallest.json"
+
+test "all that the smallest room leaves out takes its default" {
+  expect parse(smallest) == Room { ..rooms.with_speakers([rooms.perfect()]), duration: 10s }
 }
 
 test "a mistake is refused, with where it is" {
@@ -125,7 +186,7 @@ fn repeating_after(value: Str) -> Text { `"lead_ms": 150, "repeat_after_ms": ` +
 test "the wait for a copy is optional, and may be longer than the lead" {
   (value, wait) = each(("0.001", some(1us)), ("151", some(151ms)), ("null", none))
   expect parse(example).stream.repeat_after is none
-  expect parse(example.replace(`"lead_ms": 150`, repeating_after(value))).stream.repeat_after
+  expect parse(edited(example, `"lead_ms": 150`, repeating_after(value))).stream.repeat_after
     == wait
 }
 

@@ -2,6 +2,7 @@
 import ./controller { Gains, Limits }
 import ./gate { LockRule }
 import ./room { Room, SpeakerPlan }
+import ./schedule { Period }
 import ./stream { Stream }
 
 pub fn firm() -> Gains { Gains { name: "firm", kp: 0.5, ki: 0.05 } }
@@ -18,4 +19,12 @@ pub fn with_speakers(take speakers: List<SpeakerPlan>) -> Room {
     speakers,
     gains: [firm()],
   }
+}
+
+pub fn period(start: Duration, length: Duration) -> Period { Period { start, length } }
+
+// For a file that no Room could be written as. Unlike `replace`, it can't silently do nothing.
+pub fn edited(file: [u8], before: Str, after: Str) -> List<u8> {
+  expect file.contains(before)
+  file.replace(before, after)
 }
