@@ -1,20 +1,39 @@
 // These tests run the real main on a simulated machine.
+import json
 import server/scenarios { CommandResult, run_command }
+import ./clock { Drift }
+import ./controller { Gains }
+import ./gate { LockRule }
+import ./network { Conditions }
+import ./room { SpeakerPlan, TelevisionPlan }
+import ./rooms { perfect, period }
+
+// Runs one command, which can read the file both as room.json and from standard input.
+fn run_on_file(command: Str, file: [u8]) -> CommandResult {
+  var ended = CommandResult {}
+  scenarios.run(main, autostart: false, files: [("room.json", file)], () => {
+    ended = run_command(command, input: file)
+  })
+
+  ended
+}
+
+fn lipsync(command: Str, room: Room) -> CommandResult { run_on_file(command, json.encode(room)) }
+
+fn drifting(name: Str, cold_ppm: F64) -> SpeakerPlan {
+  SpeakerPlan { ..perfect(), name, clock: Drift { cold_ppm } }
+}
 
 // With no integral, each speaker settles at its drift divided by kp: 0.1 ms early and 0.05 ms late.
-const pair = """
-  \{
-    "duration_s": 60,
-    "stream": \{ "lead_ms": 100 },
-    "limits": \{ "max_correction_ppm": 300, "max_slew_ppm_per_s": 100 },
-    "lock": \{ "tolerance_ms": 0.15, "hold_s": 10, "resync_ms": 3 },
-    "speakers": [
-      \{ "name": "fast", "buffer_ms": 200, "clock": \{ "cold_ppm": 100 } },
-      \{ "name": "slow", "buffer_ms": 200, "clock": \{ "cold_ppm": -50 }, "joins_at_s": 20 }
-    ],
-    "gains": [\{ "name": "plain", "kp": 1 }, \{ "name": "idle", "kp": 0 }]
+fn pair() -> Room {
+  late = SpeakerPlan { ..drifting("slow", -50.0), joins_at: 20s }
+  Room {
+    ..rooms.with_speakers([drifting("fast", 100.0), late]),
+    duration: 60s,
+    lock: LockRule { tolerance: 150us, hold: 10s, resync: 3ms },
+    gains: [Gains { name: "plain", kp: 1.0 }, Gains { name: "idle", kp: 0.0 }],
   }
-  """
+}
 
 const comparison = """
   2 speakers for 60 s, seed 1
@@ -46,101 +65,74 @@ const details = """
 
   """
 
-fn with_tool(scene: fn()) {
-  scenarios.run(main, autostart: false, files: [("pair.json", pair)], scene)
-}
+fn with_tool(scene: fn()) { scenarios.run(main, autostart: false, scene) }
 
 test "compare prints a row for each set of gains" with scenarios {
-  with_tool(() => {
-    expect run_command("compare pair.json") == CommandResult { stdout: comparison }
-    expect run_command("compare -", input: pair) == run_command("compare pair.json")
-    expect run_command("compare pair.json --seed 9").stdout
-      .starts_with("2 speakers for 60 s, seed 9")
-    expect run_command("compare pair.json --runs 3").stdout
-      == comparison.replace("seed 1", "3 runs from seed 1")
-    expect run_command("compare pair.json --runs 0").exit_code == 2
-  })
+  expect lipsync("compare room.json", pair()) == CommandResult { stdout: comparison }
+  expect lipsync("compare -", pair()) == CommandResult { stdout: comparison }
+  expect lipsync("compare - --seed 9", pair()).stdout.starts_with("2 speakers for 60 s, seed 9")
+  expect lipsync("compare - --runs 3", pair()).stdout.cut('\n')
+    == ("2 speakers for 60 s, 3 runs from seed 1", comparison.cut('\n').1)
+  expect lipsync("compare - --runs 0", pair()).exit_code == 2
 }
 
-fn noisy_pair() -> Text {
-  network = `"network": { "jitter_ms": 0.1, "audio_loss_percent": 1 }`
-  pair.replace(`"clock"`, network + `, "clock"`)
+fn noisy_pair() -> Room {
+  network = Conditions { jitter: 100us, audio_loss_percent: 1.0 }
+  Room { ..pair(), speakers: pair().speakers.map(plan => SpeakerPlan { ..plan, network }) }
 }
 
 test "the same gains get the same row, whatever their name or place in the list" with scenarios {
-  noisy = noisy_pair().replace(`"kp": 0 }`, `"kp": 0 }, { "name": "again", "kp": 1 }`)
-  with_tool(() => {
-    rows = run_command("compare - --runs 2", input: noisy).stdout.lines()
-    expect rows[4].starts_with("plain") and rows[6] == rows[4].replace("plain", "again")
-    expect run_command("compare - --runs 2 --seed 7", input: noisy).stdout.lines()[4] != rows[4]
-  })
+  var noisy = noisy_pair()
+  noisy.gains.push(Gains { name: "again", kp: 1.0 })
+  rows = lipsync("compare - --runs 2", noisy).stdout.lines()
+  expect rows[4].starts_with("plain") and rows[6] == "again" + rows[4].trim_prefix("plain")
+  expect lipsync("compare - --runs 2 --seed 7", noisy).stdout.lines()[4] != rows[4]
 }
 
 test "show prints each speaker, and what became of its samples" with scenarios {
-  with_tool(() => {
-    expect run_command("show pair.json plain") == CommandResult { stdout: details }
-    stderr = "lipsync: there are no gains called \"x\", only \"plain\", \"idle\"\n"
-    expect run_command("show pair.json x") == CommandResult { exit_code: 1, stderr }
-  })
+  expect lipsync("show room.json plain", pair()) == CommandResult { stdout: details }
+  stderr = "lipsync: there are no gains called \"x\", only \"plain\", \"idle\"\n"
+  expect lipsync("show room.json x", pair()) == CommandResult { exit_code: 1, stderr }
 }
 
 test "trace prints each speaker that has joined, at each interval" with scenarios {
-  with_tool(() => {
-    expect run_command("trace pair.json plain --every 20s").stdout.lines() == [
-      "time_s,picture,speaker,sound,offset_ms,estimate_ms,correction_ppm,buffered_ms",
-      "0,playing,fast,muted,,,0.00,0.000",
-      "20,playing,fast,on,0.100,0.100,-100.00,89.917",
-      "20,playing,slow,muted,,,0.00,0.000",
-      "40,playing,fast,on,0.100,0.100,-100.00,89.917",
-      "40,playing,slow,on,-0.050,-0.050,50.00,90.063",
-    ]
+  expect lipsync("trace room.json plain --every 20s", pair()).stdout.lines() == [
+    "time_s,picture,speaker,sound,offset_ms,estimate_ms,correction_ppm,buffered_ms",
+    "0,playing,fast,muted,,,0.00,0.000",
+    "20,playing,fast,on,0.100,0.100,-100.00,89.917",
+    "20,playing,slow,muted,,,0.00,0.000",
+    "40,playing,fast,on,0.100,0.100,-100.00,89.917",
+    "40,playing,slow,on,-0.050,-0.050,50.00,90.063",
+  ]
 
-    expect run_command("trace pair.json plain --every 1us").stdout.lines().size == 1 + 6000 + 4000
-    expect run_command("trace pair.json plain --every 0s").exit_code == 2
-  })
+  expect lipsync("trace - plain --every 1us", pair()).stdout.lines().size == 1 + 6000 + 4000
+  expect lipsync("trace - plain --every 0s", pair()).exit_code == 2
 }
 
 test "trace shows a gap, a pause, and an offset that the speaker can't see" with scenarios {
-  network = `"network": { "return_delay_ms": 4, "outages": [{ "at_s": 19.85, "for_s": 0.07 }] }`
-  paused = `"television": { "pauses": [{ "at_s": 39, "for_s": 2 }] }, "speakers"`
-  input = pair.replace(`"clock": { "cold_ppm": 100 }`, network).replace(`"speakers"`, paused)
-  with_tool(() => {
-    rows = run_command("trace - plain --every 20s", input).stdout.lines()
-    expect rows[2].starts_with("20,playing,fast,gap,1.000,0.000,")
-    expect rows[4].starts_with("40,paused,fast,muted,,,")
-  })
+  network = Conditions { return_delay: 4ms, outages: [period(19_850ms, 70ms)] }
+  var room = Room { ..pair(), television: TelevisionPlan { pauses: [period(39s, 2s)] } }
+  room.speakers[0] = SpeakerPlan { ..perfect(), name: "fast", network }
+  rows = lipsync("trace - plain --every 20s", room).stdout.lines()
+  expect rows[2].starts_with("20,playing,fast,gap,1.000,0.000,")
+  expect rows[4].starts_with("40,paused,fast,muted,,,")
 }
 
 test "every command takes --seed in place of the room's" with scenarios {
   command = each("compare -", "show - plain", "trace - plain")
-  seeded = noisy_pair().replace(`"duration_s"`, `"seed": 7, "duration_s"`)
-  with_tool(() => {
-    chosen = run_command("{command} --seed 7", input: noisy_pair())
-    expect chosen == run_command(command, input: seeded)
-    expect chosen != run_command(command, input: noisy_pair())
-  })
+  chosen = lipsync("{command} --seed 7", noisy_pair())
+  expect chosen == lipsync(command, Room { ..noisy_pair(), seed: 7 })
+  expect chosen != lipsync(command, noisy_pair())
 }
 
 test "a bad room exits with 1, and a missing file or a bad command line with 2" with scenarios {
-  with_tool(() => {
-    expect run_command("compare -", input: pair.replace(`"slow"`, `"fast"`))
-      == CommandResult { exit_code: 1, stderr: "lipsync: \"speakers\" has \"fast\" twice\n" }
-    expect run_command("compare x")
-      == CommandResult { exit_code: 2, stderr: "lipsync: \"x\": no such file or folder\n" }
-    expect run_command("compare").exit_code == 2
-  })
+  twins = rooms.with_speakers([drifting("fast", 100.0), drifting("fast", -50.0)])
+  expect lipsync("compare -", twins)
+    == CommandResult { exit_code: 1, stderr: "lipsync: \"speakers\" has \"fast\" twice\n" }
+  expect lipsync("compare x", pair())
+    == CommandResult { exit_code: 2, stderr: "lipsync: \"x\": no such file or folder\n" }
+  expect lipsync("compare", pair()).exit_code == 2
 }
-
-const tight_room = """
-  \{
-    "duration_s": 20,
-    "stream": \{ "lead_ms": 100 },
-    "limits": \{ "max_correction_ppm": 300, "max_slew_ppm_per_s": 100 },
-    "lock": \{ "tolerance_ms": 0.25, "hold_s": 1, "resync_ms": 3 },
-    "speakers": [\{ "name": "left", "buffer_ms": 100 }],
-    "gains": [\{ "name": "firm", "kp": 0.5 }]
-  }
-  """
 
 const one_in_ten_dropped = """
   firm (kp 0.5, ki 0): 1 speaker for 20 s, seed 1
@@ -169,11 +161,15 @@ const exact_fit = """
   """
 
 test "a lead of 100 ms needs a buffer of 100 ms, and 99 isn't enough" with scenarios {
-  (buffer_ms, stdout) = each((91, one_in_ten_dropped), (99, one_in_ten_dropped), (100, exact_fit))
-  input = tight_room.replace(`"buffer_ms": 100`, "\"buffer_ms\": {buffer_ms}")
-  with_tool(() => {
-    expect run_command("show - firm", input) == CommandResult { stdout }
-  })
+  (buffer, stdout) =
+    each((91ms, one_in_ten_dropped), (99ms, one_in_ten_dropped), (100ms, exact_fit))
+  room = Room {
+    ..rooms.with_speakers([SpeakerPlan { name: "left", buffer }]),
+    duration: 20s,
+    gains: [Gains { name: "firm", kp: 0.5 }],
+  }
+
+  expect lipsync("show - firm", room) == CommandResult { stdout }
 }
 
 const small_and_enough = """
@@ -192,14 +188,16 @@ const small_and_enough = """
   """
 
 test "a buffer that's too small drops audio with a longer step and a pause too" with scenarios {
-  paused = `"step_ms": 20, "television": { "pauses": [{ "at_s": 8, "for_s": 2 }] }, "speakers"`
-  speakers = `{ "name": "small", "buffer_ms": 90 }, { "name": "enough", "buffer_ms": 110 }`
-  input = tight_room
-    .replace(`"speakers"`, paused)
-    .replace(`{ "name": "left", "buffer_ms": 100 }`, speakers)
-  with_tool(() => {
-    expect run_command("show - firm", input) == CommandResult { stdout: small_and_enough }
-  })
+  small = SpeakerPlan { name: "small", buffer: 90ms }
+  room = Room {
+    ..rooms.with_speakers([small, SpeakerPlan { name: "enough", buffer: 110ms }]),
+    duration: 20s,
+    step: 20ms,
+    television: TelevisionPlan { pauses: [period(8s, 2s)] },
+    gains: [Gains { name: "firm", kp: 0.5 }],
+  }
+
+  expect lipsync("show - firm", room) == CommandResult { stdout: small_and_enough }
 }
 
 const two_speeds = """
