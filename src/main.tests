@@ -5,8 +5,9 @@ import ./clock { Drift }
 import ./controller { Gains }
 import ./gate { LockRule }
 import ./network { Conditions }
-import ./room { SpeakerPlan, TelevisionPlan }
+import ./room { Grid, SpeakerPlan, TelevisionPlan }
 import ./rooms { perfect, period }
+import ./targets { Targets }
 
 // Runs one command, which can read the file both as room.json and from standard input.
 fn run_on_file(command: Str, file: [u8]) -> CommandResult {
@@ -200,19 +201,18 @@ test "a buffer that's too small drops audio with a longer step and a pause too" 
   expect lipsync("show - firm", room) == CommandResult { stdout: small_and_enough }
 }
 
-const two_speeds = """
-  \{
-    "duration_s": 30,
-    "stream": \{ "lead_ms": 100 },
-    "limits": \{ "max_correction_ppm": 300, "max_slew_ppm_per_s": 100 },
-    "lock": \{ "tolerance_ms": 0.1, "hold_s": 2, "resync_ms": 3 },
-    "speakers": [
-      \{ "name": "left", "buffer_ms": 200, "clock": \{ "cold_ppm": 100 } },
-      \{ "name": "right", "buffer_ms": 200, "clock": \{ "cold_ppm": -80 } }
-    ],
-    "gains": [\{ "name": "quick", "kp": 1, "ki": 0.3 }, \{ "name": "slow", "kp": 0.3, "ki": 0.1 }]
+const quick = Gains { name: "quick", kp: 1.0, ki: 0.3 }
+const slow = Gains { name: "slow", kp: 0.3, ki: 0.1 }
+
+// The lock is strict enough that the gains decide how soon it comes.
+fn two_speeds(take gains: List<Gains>) -> Room {
+  Room {
+    ..rooms.with_speakers([drifting("left", 100.0), drifting("right", -80.0)]),
+    duration: 30s,
+    lock: LockRule { tolerance: 100us, hold: 2s, resync: 3ms },
+    gains,
   }
-  """
+}
 
 const well_under = """
   2 speakers for 30 s, seed 1
@@ -263,11 +263,9 @@ const nine_tenths = """
 
 test "gains that lock late are left out, until they're heard for nine tenths as long"
     with scenarios {
-  (seconds, stdout) = each((30.0, well_under), (81.46, just_under), (81.47, nine_tenths))
-  input = two_speeds.replace(`"duration_s": 30`, "\"duration_s\": {seconds}")
-  with_tool(() => {
-    expect run_command("compare -", input) == CommandResult { stdout }
-  })
+  (duration, stdout) = each((30s, well_under), (81_460ms, just_under), (81_470ms, nine_tenths))
+  room = Room { ..two_speeds([quick, slow]), duration }
+  expect lipsync("compare -", room) == CommandResult { stdout }
 }
 
 const no_winner = """
@@ -284,26 +282,23 @@ const no_winner = """
   """
 
 test "nobody wins if each set of gains keeps a different speaker quiet" with scenarios {
-  input = two_speeds
-    .replace(`"cold_ppm": -80`, `"cold_ppm": -120`)
-    .replace(`"slow", "kp": 0.3, "ki": 0.1`, `"ringing", "kp": 0.1, "ki": 0.3`)
-    .replace(`"quick", "kp": 1, "ki": 0.3`, `"slow", "kp": 0.3, "ki": 0.1`)
-  with_tool(() => {
-    expect run_command("compare -", input) == CommandResult { stdout: no_winner }
-  })
+  room = Room {
+    ..two_speeds([slow, Gains { name: "ringing", kp: 0.1, ki: 0.3 }]),
+    speakers: [drifting("left", 100.0), drifting("right", -120.0)],
+  }
+
+  expect lipsync("compare -", room) == CommandResult { stdout: no_winner }
 }
 
-// The same speakers, with `parts` in place of their gains.
-fn two_speeds_with(parts: Str) -> Text { two_speeds.cut_text(`"gains"`).0 + parts + "}" }
+fn grid_of_two() -> Room {
+  Room { ..two_speeds([]), grid: Grid { kp: [0.5, 2.0], ki: [0.3] } }
+}
 
 test "every command treats a grid's sets like those that are listed" with scenarios {
   command = each("compare - --runs 2", "show - 2/0.3", "trace - 0.5/0.3")
-  grid = two_speeds_with(`"grid": { "kp": [0.5, 2.0], "ki": [0.3] }`)
-  sets = `{ "name": "0.5/0.3", "kp": 0.5, "ki": 0.3 }, { "name": "2/0.3", "kp": 2, "ki": 0.3 }`
-  with_tool(() => {
-    listed = run_command(command, input: two_speeds_with("\"gains\": [{sets}]"))
-    expect listed.exit_code == 0 and run_command(command, input: grid) == listed
-  })
+  sets = [("0.5/0.3", 0.5), ("2/0.3", 2.0)].map(((name, kp)) => Gains { name, kp, ki: 0.3 })
+  listed = lipsync(command, two_speeds(sets))
+  expect listed.exit_code == 0 and lipsync(command, grid_of_two()) == listed
 }
 
 const grid_details = """
@@ -322,14 +317,11 @@ const grid_details = """
   """
 
 test "targets don't affect compare, show or trace, even if they're missed" with scenarios {
-  grid = `"grid": { "kp": [0.5, 2.0], "ki": [0.3] }`
-  input = two_speeds_with(grid + `, "targets": { "lock_s": 1 }`)
-  with_tool(() => {
-    expect run_command("show - 2/0.3", input) == CommandResult { stdout: grid_details }
-    for command in ["compare -", "trace - 2/0.3"] {
-      expect run_command(command, input) == run_command(command, input: two_speeds_with(grid))
-    }
-  })
+  room = Room { ..grid_of_two(), targets: Targets { lock: 1s } }
+  expect lipsync("show - 2/0.3", room) == CommandResult { stdout: grid_details }
+  for command in ["compare -", "trace - 2/0.3"] {
+    expect lipsync(command, room) == lipsync(command, grid_of_two())
+  }
 }
 
 const confirmed = """
@@ -350,15 +342,14 @@ const confirmed = """
 
   """
 
-const quick_gains = `"gains": [{ "name": "quick", "kp": 1, "ki": 0.3 }], `
-
 test "tune chooses the closest of the gains that pass ten runs, and confirms it" with scenarios {
-  grid = `"grid": { "kp": [0, 0.5, 2], "ki": [0, 0.3] }, `
-  targets = `"targets": { "lock_s": 5, "disagreement_ms": 0.25 }`
-  input = two_speeds_with(quick_gains + grid + targets)
-  with_tool(() => {
-    expect run_command("tune -", input) == CommandResult { stdout: confirmed }
-  })
+  room = Room {
+    ..two_speeds([quick]),
+    grid: Grid { kp: [0.0, 0.5, 2.0], ki: [0.0, 0.3] },
+    targets: Targets { lock: 5s, disagreement: 250us },
+  }
+
+  expect lipsync("tune -", room) == CommandResult { stdout: confirmed }
 }
 
 const tied = """
@@ -375,13 +366,17 @@ const tied = """
   """
 
 test "figures that equal their targets pass, and the first of two equal sets wins" with scenarios {
-  grid = `"grid": { "kp": [1], "ki": [0.3] }, `
-  times = `"lock_s": 2.79, "mute_s": 0, "disagreement_ms": 0.222, "offset_ms": 0.124`
-  targets = `"targets": { ` + times + `, "lost_locks": 0, "missing_ms": 0 }`
-  input = two_speeds_with(quick_gains + grid + targets)
-  with_tool(() => {
-    expect run_command("tune - --runs 1", input) == CommandResult { stdout: tied }
-  })
+  targets = Targets {
+    lock: 2790ms,
+    mute: 0s,
+    disagreement: 222us,
+    offset: 124us,
+    lost_locks: 0,
+    missing: 0s,
+  }
+
+  room = Room { ..two_speeds([quick]), grid: Grid { kp: [1.0], ki: [0.3] }, targets }
+  expect lipsync("tune - --runs 1", room) == CommandResult { stdout: tied }
 }
 
 const none_passed = """
@@ -397,14 +392,11 @@ const none_passed = """
   """
 
 test "tune stars what's over its target, and counts losses run by run" with scenarios {
-  targets = `"targets": { "mute_s": 2, "offset_ms": 0.123, "lost_locks": 1, "missing_ms": 20 }`
-  input = two_speeds_with(quick_gains + `"grid": { "kp": [0] }, ` + targets)
-    .replace(`"left",`, `"left", "network": { "outages": [{ "at_s": 15, "for_s": 0.5 }] },`)
-    .replace(`"right",`, `"right", "network": { "outages": [{ "at_s": 20, "for_s": 0.03 }] },`)
-  with_tool(() => {
-    expect run_command("tune - --runs 3", input)
-      == CommandResult { exit_code: 3, stdout: none_passed }
-  })
+  targets = Targets { mute: 2s, offset: 123us, lost_locks: 1, missing: 20ms }
+  var room = Room { ..two_speeds([quick]), grid: Grid { kp: [0.0] }, targets }
+  room.speakers[0].network.outages = [period(15s, 500ms)]
+  room.speakers[1].network.outages = [period(20s, 30ms)]
+  expect lipsync("tune - --runs 3", room) == CommandResult { exit_code: 3, stdout: none_passed }
 }
 
 const one_left = """
@@ -435,32 +427,24 @@ const none_left = """
   """
 
 test "tune never chooses gains that are left out for muting" with scenarios {
-  (target, expected) = each(
-    (`"lock_s": 15`, CommandResult { stdout: one_left }),
-    (`"offset_ms": 0.1`, CommandResult { exit_code: 3, stdout: none_left }),
+  (targets, expected) = each(
+    (Targets { lock: 15s }, CommandResult { stdout: one_left }),
+    (Targets { offset: 100us }, CommandResult { exit_code: 3, stdout: none_left }),
   )
 
-  sets = `{ "name": "slow", "kp": 0.3, "ki": 0.1 }, { "name": "quick", "kp": 1, "ki": 0.3 }`
-  input = two_speeds_with("\"gains\": [{sets}], \"targets\": \{ {target} }")
-  with_tool(() => { expect run_command("tune - --runs 2", input) == expected })
+  expect lipsync("tune - --runs 2", Room { ..two_speeds([slow, quick]), targets }) == expected
 }
 
-const jittery_rear = """
-  \{
-    "duration_s": 60,
-    "stream": \{ "lead_ms": 100 },
-    "limits": \{ "max_correction_ppm": 300, "max_slew_ppm_per_s": 100 },
-    "lock": \{ "tolerance_ms": 0.25, "hold_s": 1, "resync_ms": 3 },
-    "speakers": [\{
-      "name": "rear",
-      "buffer_ms": 200,
-      "clock": \{ "cold_ppm": -70 },
-      "network": \{ "delay_ms": 4, "jitter_ms": 2, "timing_loss_percent": 10 }
-    }],
-    "grid": \{ "kp": [0.2, 0.5, 1], "ki": [0.05] },
-    "targets": \{ "lock_s": 5, "disagreement_ms": 0 }
+fn jittery_rear() -> Room {
+  network = Conditions { delay: 4ms, jitter: 2ms, timing_loss_percent: 10.0 }
+  Room {
+    ..rooms.with_speakers([SpeakerPlan { ..drifting("rear", -70.0), network }]),
+    duration: 60s,
+    gains: [],
+    grid: Grid { kp: [0.2, 0.5, 1.0], ki: [0.05] },
+    targets: Targets { lock: 5s, disagreement: 0s },
   }
-  """
+}
 
 const not_confirmed = """
   1 speaker for 60 s, 4 runs from seed 43
@@ -477,21 +461,17 @@ const not_confirmed = """
   """
 
 test "a choice that fails a fresh run isn't confirmed, and no other is tried" with scenarios {
-  with_tool(() => {
-    expect run_command("tune - --runs 4 --seed 43", input: jittery_rear)
-      == CommandResult { exit_code: 3, stdout: not_confirmed }
-    expect run_command("show - 0.2/0.05 --seed 45", input: jittery_rear).stdout
-      .lines()[4]
-      .starts_with("rear        9.28")
-  })
+  expect lipsync("tune - --runs 4 --seed 43", jittery_rear())
+    == CommandResult { exit_code: 3, stdout: not_confirmed }
+
+  shown = lipsync("show - 0.2/0.05 --seed 45", jittery_rear()).stdout
+  expect shown.lines()[4].starts_with("rear        9.28")
 }
 
 test "tune exits with 1 for a room with no targets, and with 2 for no runs" with scenarios {
-  with_tool(() => {
-    expect run_command("tune -", input: two_speeds)
-      == CommandResult { exit_code: 1, stderr: "lipsync: tune needs a room with \"targets\"\n" }
-    expect run_command("tune - --runs 0", input: jittery_rear).exit_code == 2
-  })
+  expect lipsync("tune -", two_speeds([quick, slow]))
+    == CommandResult { exit_code: 1, stderr: "lipsync: tune needs a room with \"targets\"\n" }
+  expect lipsync("tune - --runs 0", jittery_rear()).exit_code == 2
 }
 
 const repeating_room = """
