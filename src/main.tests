@@ -3,10 +3,12 @@ import json
 import server/scenarios { CommandResult, run_command }
 import ./clock { Drift }
 import ./controller { Gains }
+import ./filter { Timing }
 import ./gate { LockRule }
 import ./network { Conditions }
 import ./room { Grid, SpeakerPlan, TelevisionPlan }
-import ./rooms { perfect, period }
+import ./rooms { perfect, period, repeating }
+import ./schedule { Period }
 import ./targets { Targets }
 
 // Runs one command, which can read the file both as room.json and from standard input.
@@ -23,6 +25,10 @@ fn lipsync(command: Str, room: Room) -> CommandResult { run_on_file(command, jso
 
 fn drifting(name: Str, cold_ppm: F64) -> SpeakerPlan {
   SpeakerPlan { ..perfect(), name, clock: Drift { cold_ppm } }
+}
+
+fn cut_off(name: Str, take outages: List<Period>, delay: Duration = 2ms) -> SpeakerPlan {
+  SpeakerPlan { ..perfect(), name, network: Conditions { delay, outages } }
 }
 
 // With no integral, each speaker settles at its drift divided by kp: 0.1 ms early and 0.05 ms late.
@@ -65,8 +71,6 @@ const details = """
   slow       1919520   1882558    32639      4323        0         0  32639
 
   """
-
-fn with_tool(scene: fn()) { scenarios.run(main, autostart: false, scene) }
 
 test "compare prints a row for each set of gains" with scenarios {
   expect lipsync("compare room.json", pair()) == CommandResult { stdout: comparison }
@@ -201,6 +205,7 @@ test "a buffer that's too small drops audio with a longer step and a pause too" 
   expect lipsync("show - firm", room) == CommandResult { stdout: small_and_enough }
 }
 
+const g = Gains { name: "g", kp: 0.5, ki: 0.05 }
 const quick = Gains { name: "quick", kp: 1.0, ki: 0.3 }
 const slow = Gains { name: "slow", kp: 0.3, ki: 0.1 }
 
@@ -474,70 +479,53 @@ test "tune exits with 1 for a room with no targets, and with 2 for no runs" with
   expect lipsync("tune - --runs 0", jittery_rear()).exit_code == 2
 }
 
-const repeating_room = """
-  \{
-    "duration_s": 5,
-    "stream": \{ "lead_ms": 100, "repeat_after_ms": WAIT },
-    "limits": \{ "max_correction_ppm": 300, "max_slew_ppm_per_s": 100 },
-    "lock": \{ "tolerance_ms": 0.25, "hold_s": 1, "resync_ms": 3 },
-    "speakers": [SPEAKERS],
-    "gains": [\{ "name": "firm", "kp": 0.5, "ki": 0.05 }]
-  }
-  """
-
-fn repeating_after(wait_ms: Int, speakers: [Text]) -> Text {
-  repeating_room.replace("WAIT", "{wait_ms}").replace("SPEAKERS", speakers.join(", "))
+fn with_copies(wait: Duration, take speakers: List<SpeakerPlan>) -> Room {
+  repeating(Room { ..rooms.with_speakers(speakers), duration: 5s }, wait)
 }
 
-// Each outage is a start and a length, in seconds.
-fn speaker_with(name: Str, outages: [(F64, F64)], delay_ms: Int = 2) -> Text {
-  periods = outages.map(((start, length)) => "\{ \"at_s\": {start}, \"for_s\": {length} }")
-  network = "\{ \"delay_ms\": {delay_ms}, \"outages\": [{periods.join(", ")}] }"
-  "\{ \"name\": \"{name}\", \"buffer_ms\": 200, \"network\": {network} }"
-}
-
-const one_repeated = """
-  1 speaker for 5 s, seed 1
-
-         time to  longest  disagreement         offset         peak   lost    empty  missing
-  gains   lock s   mute s        rms ms  worst  rms ms  worst   ppm  locks  buffers       ms
-  ROW
-
-  Of the gains that locked every speaker:
-    quickest to lock:       firm
-    closest to the picture: firm
-
+fn firm_alone(seconds: Int, row: Str) -> Text {
   """
+    1 speaker for {seconds} s, seed 1
+
+           time to  longest  disagreement         offset         peak   lost    empty  missing
+    gains   lock s   mute s        rms ms  worst  rms ms  worst   ppm  locks  buffers       ms
+    {row}
+
+    Of the gains that locked every speaker:
+      quickest to lock:       firm
+      closest to the picture: firm
+
+    """
+}
 
 test "copies fill as much of an outage as they outlast" with scenarios {
-  (wait_ms, outage_s, row) = each(
+  (wait, outage, row) = each(
     (
-      40,
-      0.03,
+      40ms,
+      30ms,
       "firm      1.77     0.00             -      -   0.000  0.000     0      0        0    0.000",
     ),
     (
-      21,
-      0.05,
+      21ms,
+      50ms,
       "firm      1.77     0.00             -      -   0.000  0.000     0      0        0   20.000",
     ),
   )
 
-  input = repeating_after(wait_ms, [speaker_with("rear", [(3.0, outage_s)])])
-  stdout = one_repeated.replace("ROW", row)
-  with_tool(() => {
-    expect run_command("compare -", input) == CommandResult { stdout }
-  })
+  room = with_copies(wait, [cut_off("rear", [period(3s, outage)])])
+  expect lipsync("compare -", room) == CommandResult { stdout: firm_alone(5, row) }
 }
 
 test "the wait that saves an outage depends on where that falls among the steps" with scenarios {
-  (start, wait_ms, missing) =
-    each((3.0, 20, "10.000"), (3.0, 21, "0.000"), (3.001, 30, "10.000"), (3.001, 31, "0.000"))
+  (start, wait, missing) = each(
+    (3s, 20ms, "10.000"),
+    (3s, 21ms, "0.000"),
+    (3001ms, 30ms, "10.000"),
+    (3001ms, 31ms, "0.000"),
+  )
 
-  input = repeating_after(wait_ms, [speaker_with("rear", [(start, 0.03)])])
-  with_tool(() => {
-    expect run_command("compare -", input).stdout.lines()[4].words().last() == missing
-  })
+  room = with_copies(wait, [cut_off("rear", [period(start, 30ms)])])
+  expect lipsync("compare -", room).stdout.lines()[4].words().last() == missing
 }
 
 const beyond_copies = """
@@ -554,10 +542,8 @@ const beyond_copies = """
   """
 
 test "an outage that outlasts the lead empties the buffer, even with copies" with scenarios {
-  input = repeating_after(60, [speaker_with("rear", [(3.0, 0.12)])])
-  with_tool(() => {
-    expect run_command("compare -", input) == CommandResult { stdout: beyond_copies }
-  })
+  room = with_copies(60ms, [cut_off("rear", [period(3s, 120ms)])])
+  expect lipsync("compare -", room) == CommandResult { stdout: beyond_copies }
 }
 
 const too_late_for_far = """
@@ -575,23 +561,21 @@ const too_late_for_far = """
   """
 
 test "a copy that's in time for a near speaker can be too late for a far one" with scenarios {
-  speakers = [speaker_with("near", [(3.0, 0.03)]), speaker_with("far", [(4.0, 0.02)], delay_ms: 12)]
-  with_tool(() => {
-    expect run_command("compare -", input: repeating_after(80, speakers))
-      == CommandResult { stdout: too_late_for_far }
-  })
+  near = cut_off("near", [period(3s, 30ms)])
+  room = with_copies(80ms, [near, cut_off("far", [period(4s, 20ms)], delay: 12ms)])
+  expect lipsync("compare -", room) == CommandResult { stdout: too_late_for_far }
 }
 
 test "copies go on through a pause, and their old news doesn't undo it" with scenarios {
-  paused = `"duration_s": 6, "television": { "pauses": [{ "at_s": 3, "for_s": 0.5 }] }`
-  input = repeating_after(40, [speaker_with("rear", [(2.97, 0.03)])])
-    .replace(`"duration_s": 5`, paused)
-    .replace(`"hold_s": 1`, `"hold_s": 0`)
+  room = Room {
+    ..with_copies(40ms, [cut_off("rear", [period(2970ms, 30ms)])]),
+    duration: 6s,
+    lock: LockRule { tolerance: 250us, hold: 0s, resync: 3ms },
+    television: TelevisionPlan { pauses: [period(3s, 500ms)] },
+  }
+
   row = "firm      0.77     0.02             -      -   0.000  0.000     0      0        0    0.000"
-  stdout = one_repeated.replace("ROW", row).replace("for 5 s", "for 6 s")
-  with_tool(() => {
-    expect run_command("compare -", input) == CommandResult { stdout }
-  })
+  expect lipsync("compare -", room) == CommandResult { stdout: firm_alone(6, row) }
 }
 
 const joining_among_copies = """
@@ -617,13 +601,11 @@ const joining_among_copies = """
   """
 
 test "a speaker gets the copies of packets from before it joined" with scenarios {
-  input = repeating_after(30, [speaker_with("left", []), speaker_with("rear", [])])
-    .replace(`"duration_s": 5`, `"duration_s": 0.11`)
-    .replace(`"rear"`, `"rear", "joins_at_s": 0.05`)
-  with_tool(() => {
-    expect run_command("trace - firm --every 10ms", input)
-      == CommandResult { stdout: joining_among_copies }
-  })
+  left = SpeakerPlan { ..perfect(), name: "left" }
+  rear = SpeakerPlan { ..perfect(), name: "rear", joins_at: 50ms }
+  room = Room { ..with_copies(30ms, [left, rear]), duration: 110ms }
+  expect lipsync("trace - firm --every 10ms", room)
+    == CommandResult { stdout: joining_among_copies }
 }
 
 const confirmed_with_copies = """
@@ -639,50 +621,33 @@ const confirmed_with_copies = """
   """
 
 test "tune's runs have copies too" with scenarios {
-  speakers = [speaker_with("left", []), speaker_with("rear", [(2.5, 0.01), (3.5, 0.03)])]
-  input = repeating_after(30, speakers)
-    .replace(`"gains"`, `"targets": { "missing_ms": 0, "lost_locks": 0 }, "gains"`)
-  with_tool(() => {
-    expect run_command("tune - --runs 2", input) == CommandResult { stdout: confirmed_with_copies }
-  })
+  rear = cut_off("rear", [period(2500ms, 10ms), period(3500ms, 30ms)])
+  targets = Targets { missing: 0s, lost_locks: 0 }
+  room = Room { ..with_copies(30ms, [perfect(), rear]), targets }
+  expect lipsync("tune - --runs 2", room) == CommandResult { stdout: confirmed_with_copies }
 }
 
 test "show counts a copy that isn't needed as a duplicate or as late, even in a full buffer"
     with scenarios {
-  (wait_ms, row) = each(
-    (40, "left        476160    203040   268800      4320        0         0  31680     237120"),
-    (2000, "left        382080    203040   174720      4320   143040         0  31680          0"),
+  (wait, row) = each(
+    (40ms, "left        476160    203040   268800      4320        0         0  31680     237120"),
+    (2s, "left        382080    203040   174720      4320   143040         0  31680          0"),
   )
 
-  input = repeating_after(wait_ms, [speaker_with("left", [])])
-    .replace(`"buffer_ms": 200`, `"buffer_ms": ` + each("100", "200"))
-  with_tool(() => {
-    expect run_command("show - firm", input).stdout.lines()[6..] == [
-      "           samples                               dropped  for lack   by a       as a",
-      "speaker  delivered  consumed  dropped  buffered  as late   of room   jump  duplicate",
-      row,
-    ]
-  })
+  room = with_copies(wait, [SpeakerPlan { name: "left", buffer: each(100ms, 200ms) }])
+  expect lipsync("show - firm", room).stdout.lines()[6..] == [
+    "           samples                               dropped  for lack   by a       as a",
+    "speaker  delivered  consumed  dropped  buffered  as late   of room   jump  duplicate",
+    row,
+  ]
 }
 
 test "a copy with no wait is a mistake in the room" with scenarios {
+  valid = json.encode(with_copies(7ms, [perfect()]))
+  file = rooms.edited(valid, `"repeat_after_ms":7`, `"repeat_after_ms":0`)
   stderr = "lipsync: \"stream.repeat_after_ms\": must be above 0, and at most a year\n"
-  with_tool(() => {
-    expect run_command("compare -", input: repeating_after(0, [speaker_with("rear", [])]))
-      == CommandResult { exit_code: 1, stderr }
-  })
+  expect run_on_file("compare -", file) == CommandResult { exit_code: 1, stderr }
 }
-
-// A room with the gains "g", and `parts` for its speakers and anything else.
-fn room_of(seconds: Int, parts: [Text]) -> Text {
-  stream = `"stream": { "lead_ms": 100 }`
-  limits = `"limits": { "max_correction_ppm": 300, "max_slew_ppm_per_s": 100 }`
-  lock = `"lock": { "tolerance_ms": 0.25, "hold_s": 1, "resync_ms": 3 }`
-  gains = `"gains": [{ "name": "g", "kp": 0.5, "ki": 0.05 }]`
-  "\{ \"duration_s\": {seconds}, {stream}, {limits}, {lock}, {gains}, {parts.join(", ")} }"
-}
-
-fn speakers_of(speakers: [Text]) -> Text { "\"speakers\": [{speakers.join(", ")}]" }
 
 const outages_of_each_length = """
   g (kp 0.5, ki 0.05): 3 speakers for 8 s, seed 1
@@ -702,16 +667,14 @@ const outages_of_each_length = """
   """
 
 test "the mute after an outage is missing audio, so a longer outage misses more" with scenarios {
-  speakers = [
-    speaker_with("short", [(2.0, 0.08)]),
-    speaker_with("long", [(2.0, 0.2)]),
-    speaker_with("twice", [(2.0, 0.2), (6.0, 2.0)]),
+  speakers: List<SpeakerPlan> = [
+    cut_off("short", [period(2s, 80ms)]),
+    cut_off("long", [period(2s, 200ms)]),
+    cut_off("twice", [period(2s, 200ms), period(6s, 2s)]),
   ]
 
-  with_tool(() => {
-    expect run_command("show - g", input: room_of(8, [speakers_of(speakers)]))
-      == CommandResult { stdout: outages_of_each_length }
-  })
+  room = Room { ..rooms.with_speakers(speakers), duration: 8s, gains: [g] }
+  expect lipsync("show - g", room) == CommandResult { stdout: outages_of_each_length }
 }
 
 const silent_to_the_end = """
@@ -726,11 +689,14 @@ const silent_to_the_end = """
   """
 
 test "a speaker that never comes back fails a target for missing audio" with scenarios {
-  targets = `"targets": { "lock_s": 5, "offset_ms": 1, "missing_ms": 20 }`
-  input = room_of(60, [speakers_of([speaker_with("a", [(2.0, 58.0)])]), targets])
-  with_tool(() => {
-    expect run_command("tune -", input) == CommandResult { exit_code: 3, stdout: silent_to_the_end }
-  })
+  room = Room {
+    ..rooms.with_speakers([cut_off("a", [period(2s, 58s)])]),
+    duration: 60s,
+    gains: [g],
+    targets: Targets { lock: 5s, offset: 1ms, missing: 20ms },
+  }
+
+  expect lipsync("tune -", room) == CommandResult { exit_code: 3, stdout: silent_to_the_end }
 }
 
 const old_timestamps = """
@@ -747,15 +713,15 @@ const old_timestamps = """
   """
 
 test "the mute after old timestamps is missing audio, and that after a pause isn't" with scenarios {
-  input = room_of(8, [
-    speakers_of([speaker_with("a", [(3.0, 0.005)])]),
-    `"timing": { "holdover_s": 0.4 }`,
-    `"television": { "pauses": [{ "at_s": 6, "for_s": 0.5 }] }`,
-  ])
+  room = Room {
+    ..rooms.with_speakers([cut_off("a", [period(3s, 5ms)])]),
+    duration: 8s,
+    timing: Timing { holdover: 400ms },
+    television: TelevisionPlan { pauses: [period(6s, 500ms)] },
+    gains: [g],
+  }
 
-  with_tool(() => {
-    expect run_command("compare -", input) == CommandResult { stdout: old_timestamps }
-  })
+  expect lipsync("compare -", room) == CommandResult { stdout: old_timestamps }
 }
 
 const two_strays = """
@@ -774,13 +740,14 @@ const two_strays = """
   """
 
 test "the mute after each stray is missing audio" with scenarios {
-  speaker = `{ "name": "a", "buffer_ms": 200, "clock": { "cold_ppm": 110 } }`
-  input = room_of(20, [speakers_of([speaker])])
-    .replace(`"hold_s": 1, "resync_ms": 3`, `"hold_s": 0.5, "resync_ms": 1`)
-    .replace(`{ "name": "g"`, `{ "name": "none", "kp": 0 }, { "name": "g"`)
-  with_tool(() => {
-    expect run_command("compare -", input) == CommandResult { stdout: two_strays }
-  })
+  room = Room {
+    ..rooms.with_speakers([drifting("a", 110.0)]),
+    duration: 20s,
+    lock: LockRule { tolerance: 250us, hold: 500ms, resync: 1ms },
+    gains: [Gains { name: "none", kp: 0.0 }, g],
+  }
+
+  expect lipsync("compare -", room) == CommandResult { stdout: two_strays }
 }
 
 const muted_since_a_pause = """
@@ -797,11 +764,14 @@ const muted_since_a_pause = """
   """
 
 test "a mute that a pause began isn't missing audio, even if an outage prolongs it" with scenarios {
-  paused = `"television": { "pauses": [{ "at_s": 3, "for_s": 1 }] }`
-  input = room_of(8, [speakers_of([speaker_with("a", [(3.5, 5.0)])]), paused])
-  with_tool(() => {
-    expect run_command("compare -", input) == CommandResult { stdout: muted_since_a_pause }
-  })
+  room = Room {
+    ..rooms.with_speakers([cut_off("a", [period(3500ms, 5s)])]),
+    duration: 8s,
+    television: TelevisionPlan { pauses: [period(3s, 1s)] },
+    gains: [g],
+  }
+
+  expect lipsync("compare -", room) == CommandResult { stdout: muted_since_a_pause }
 }
 
 const early_pause = """
@@ -818,18 +788,21 @@ const early_pause = """
   """
 
 test "after an early pause, a buffer as long as the lead has room for every packet" with scenarios {
-  paused = `"television": { "pauses": [{ "at_s": 0.5, "for_s": 1 }] }`
-  input = room_of(5, [speakers_of([speaker_with("a", [(1.5, 0.005)])]), paused])
-    .replace(`"hold_s": 1`, `"hold_s": 0.05`)
-    .replace(`"buffer_ms": 200`, `"buffer_ms": ` + each("100", "400"))
-  with_tool(() => {
-    expect run_command("show - g", input) == CommandResult { stdout: early_pause }
-  })
+  plan = SpeakerPlan { ..cut_off("a", [period(1500ms, 5ms)]), buffer: each(100ms, 400ms) }
+  room = Room {
+    ..rooms.with_speakers([plan]),
+    duration: 5s,
+    lock: LockRule { tolerance: 250us, hold: 50ms, resync: 3ms },
+    television: TelevisionPlan { pauses: [period(500ms, 1s)] },
+    gains: [g],
+  }
+
+  expect lipsync("show - g", room) == CommandResult { stdout: early_pause }
 }
 
 // The samples that the only speaker of a room drops for lack of room.
-fn dropped_for_room(room: Str) -> Text {
-  row = run_command("show - g", input: room).stdout.lines()[8]
+fn dropped_for_room(room: Room) -> Text {
+  row = lipsync("show - g", room).stdout.lines()[8]
   row.words().list()[6]
 }
 
@@ -847,15 +820,17 @@ const pause_in_an_outage = """
 
 test "in a pause, copies whose time has passed don't crowd out those that are needed"
     with scenarios {
-  paused = `"television": { "pauses": [{ "at_s": 3.4, "for_s": 1 }] }`
-  targets = `"targets": { "mute_s": 1.35 }`
-  input = room_of(6, [speakers_of([speaker_with("a", [(3.0, 0.5)])]), paused, targets])
-    .replace(`"lead_ms": 100`, `"lead_ms": 100, "repeat_after_ms": 500`)
-    .replace(`"buffer_ms": 200`, `"buffer_ms": ` + each("100", "200"))
-  with_tool(() => {
-    expect dropped_for_room(input) == "0"
-    expect run_command("tune -", input) == CommandResult { stdout: pause_in_an_outage }
-  })
+  plan = SpeakerPlan { ..cut_off("a", [period(3s, 500ms)]), buffer: each(100ms, 200ms) }
+  room = Room {
+    ..with_copies(500ms, [plan]),
+    duration: 6s,
+    television: TelevisionPlan { pauses: [period(3400ms, 1s)] },
+    gains: [g],
+    targets: Targets { mute: 1350ms },
+  }
+
+  expect dropped_for_room(room) == "0"
+  expect lipsync("tune -", room) == CommandResult { stdout: pause_in_an_outage }
 }
 
 const hidden_resumption = """
@@ -873,13 +848,15 @@ const hidden_resumption = """
 
 test "what was buffered before a resumption that an outage hid makes way for copies"
     with scenarios {
-  pauses = `"television": { "pauses": [{ "at_s": 2, "for_s": 1 }, { "at_s": 3.49, "for_s": 1 }] }`
-  input = room_of(7, [speakers_of([speaker_with("a", [(3.0, 0.5)])]), pauses])
-    .replace(`"lead_ms": 100`, `"lead_ms": 100, "repeat_after_ms": 80`)
-    .replace(`"hold_s": 1`, `"hold_s": 0`)
-    .replace(`"buffer_ms": 200`, `"buffer_ms": ` + each("100", "120"))
-  with_tool(() => {
-    expect dropped_for_room(input) == "0"
-    expect run_command("compare -", input) == CommandResult { stdout: hidden_resumption }
-  })
+  plan = SpeakerPlan { ..cut_off("a", [period(3s, 500ms)]), buffer: each(100ms, 120ms) }
+  room = Room {
+    ..with_copies(80ms, [plan]),
+    duration: 7s,
+    lock: LockRule { tolerance: 250us, hold: 0s, resync: 3ms },
+    television: TelevisionPlan { pauses: [period(2s, 1s), period(3490ms, 1s)] },
+    gains: [g],
+  }
+
+  expect dropped_for_room(room) == "0"
+  expect lipsync("compare -", room) == CommandResult { stdout: hidden_resumption }
 }

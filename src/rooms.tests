@@ -21,6 +21,10 @@ pub fn with_speakers(take speakers: List<SpeakerPlan>) -> Room {
   }
 }
 
+pub fn repeating(room: Room, repeat_after: Duration) -> Room {
+  Room { ..room, stream: Stream { ..room.stream, repeat_after } }
+}
+
 pub fn period(start: Duration, length: Duration) -> Period { Period { start, length } }
 
 // For a file that no Room could be written as. Unlike `replace`, it can't silently do nothing.

@@ -3,7 +3,7 @@ import ./filter { Timing }
 import ./gate { LockRule }
 import ./network { Conditions }
 import ./room { TelevisionPlan }
-import ./rooms { firm, perfect }
+import ./rooms { firm, perfect, repeating }
 import ./schedule { Period }
 import ./stream { Stream }
 import ./units { PositiveMilliseconds }
@@ -416,10 +416,6 @@ test "the rules hold for any numbers that a file may give" (
     Room { duration, step, seed, stream, limits, lock, timing, television, speakers, gains: [] },
     gains,
   )
-}
-
-fn repeating(room: Room, repeat_after: Duration) -> Room {
-  Room { ..room, stream: Stream { ..room.stream, repeat_after } }
 }
 
 fn packets_in(input: Input) -> List<Packet> {
