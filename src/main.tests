@@ -1,4 +1,5 @@
-// These tests run the real main on a simulated machine.
+// These tests run the real main on a simulated machine, and are grouped by subject. Each room is a
+// value that starts from `rooms.with_speakers`, and reaches the command as JSON.
 import json
 import server/scenarios { CommandResult, run_command }
 import ./clock { Drift }
@@ -31,6 +32,14 @@ fn cut_off(name: Str, take outages: List<Period>, delay: Duration = 2ms) -> Spea
   SpeakerPlan { ..perfect(), name, network: Conditions { delay, outages } }
 }
 
+fn with_copies(wait: Duration, take speakers: List<SpeakerPlan>) -> Room {
+  repeating(Room { ..rooms.with_speakers(speakers), duration: 5s }, wait)
+}
+
+const g = Gains { name: "g", kp: 0.5, ki: 0.05 }
+
+// ---- The commands, their options and their exit codes ----
+
 // With no integral, each speaker settles at its drift divided by kp: 0.1 ms early and 0.05 ms late.
 fn pair() -> Room {
   late = SpeakerPlan { ..drifting("slow", -50.0), joins_at: 20s }
@@ -57,21 +66,6 @@ const comparison = """
 
   """
 
-const details = """
-  plain (kp 1, ki 0): 2 speakers for 60 s, seed 1
-
-           time to  longest   offset                peak   lost    empty  missing     lowest
-  speaker   lock s   mute s  mean ms    rms  worst   ppm  locks  buffers       ms  buffer ms
-  fast       10.77     0.00    0.100  0.100  0.101   101      0        0    0.000     89.917
-  slow       10.79     0.00   -0.050  0.050  0.051    51      0        0    0.000     90.063
-
-             samples                               dropped  for lack   by a
-  speaker  delivered  consumed  dropped  buffered  as late   of room   jump
-  fast       2879040   2843044    31680      4316        0         0  31680
-  slow       1919520   1882558    32639      4323        0         0  32639
-
-  """
-
 test "compare prints a row for each set of gains" with scenarios {
   expect lipsync("compare room.json", pair()) == CommandResult { stdout: comparison }
   expect lipsync("compare -", pair()) == CommandResult { stdout: comparison }
@@ -93,6 +87,21 @@ test "the same gains get the same row, whatever their name or place in the list"
   expect rows[4].starts_with("plain") and rows[6] == "again" + rows[4].trim_prefix("plain")
   expect lipsync("compare - --runs 2 --seed 7", noisy).stdout.lines()[4] != rows[4]
 }
+
+const details = """
+  plain (kp 1, ki 0): 2 speakers for 60 s, seed 1
+
+           time to  longest   offset                peak   lost    empty  missing     lowest
+  speaker   lock s   mute s  mean ms    rms  worst   ppm  locks  buffers       ms  buffer ms
+  fast       10.77     0.00    0.100  0.100  0.101   101      0        0    0.000     89.917
+  slow       10.79     0.00   -0.050  0.050  0.051    51      0        0    0.000     90.063
+
+             samples                               dropped  for lack   by a
+  speaker  delivered  consumed  dropped  buffered  as late   of room   jump
+  fast       2879040   2843044    31680      4316        0         0  31680
+  slow       1919520   1882558    32639      4323        0         0  32639
+
+  """
 
 test "show prints each speaker, and what became of its samples" with scenarios {
   expect lipsync("show room.json plain", pair()) == CommandResult { stdout: details }
@@ -139,73 +148,8 @@ test "a bad room exits with 1, and a missing file or a bad command line with 2" 
   expect lipsync("compare", pair()).exit_code == 2
 }
 
-const one_in_ten_dropped = """
-  firm (kp 0.5, ki 0): 1 speaker for 20 s, seed 1
+// ---- Gains that are left out for muting ----
 
-           time to  longest   offset                peak   lost    empty   missing     lowest
-  speaker   lock s   mute s  mean ms    rms  worst   ppm  locks  buffers        ms  buffer ms
-  left        1.77     0.00    0.000  0.000  0.000     0      0        0  1820.000     80.000
-
-             samples                               dropped  for lack   by a
-  speaker  delivered  consumed  dropped  buffered  as late   of room   jump
-  left        959040    830880   124320      3840        0     92640  31680
-
-  """
-
-const exact_fit = """
-  firm (kp 0.5, ki 0): 1 speaker for 20 s, seed 1
-
-           time to  longest   offset                peak   lost    empty  missing     lowest
-  speaker   lock s   mute s  mean ms    rms  worst   ppm  locks  buffers       ms  buffer ms
-  left        1.77     0.00    0.000  0.000  0.000     0      0        0    0.000     90.000
-
-             samples                               dropped  for lack   by a
-  speaker  delivered  consumed  dropped  buffered  as late   of room   jump
-  left        959040    923040    31680      4320        0         0  31680
-
-  """
-
-test "a lead of 100 ms needs a buffer of 100 ms, and 99 isn't enough" with scenarios {
-  (buffer, stdout) =
-    each((91ms, one_in_ten_dropped), (99ms, one_in_ten_dropped), (100ms, exact_fit))
-  room = Room {
-    ..rooms.with_speakers([SpeakerPlan { name: "left", buffer }]),
-    duration: 20s,
-    gains: [Gains { name: "firm", kp: 0.5 }],
-  }
-
-  expect lipsync("show - firm", room) == CommandResult { stdout }
-}
-
-const small_and_enough = """
-  firm (kp 0.5, ki 0): 2 speakers for 20 s, seed 1
-
-           time to  longest   offset                peak   lost    empty   missing     lowest
-  speaker   lock s   mute s  mean ms    rms  worst   ppm  locks  buffers        ms  buffer ms
-  small       1.80     1.04    0.000  0.000  0.000     0      0        0  3040.000     60.000
-  enough      1.80     1.04    0.000  0.000  0.000     0      0        0     0.000     80.000
-
-             samples                               dropped  for lack   by a
-  speaker  delivered  consumed  dropped  buffered  as late   of room   jump
-  small       862080    660480   197760      3840        0    165120  32640
-  enough      862080    825600    32640      3840        0         0  32640
-
-  """
-
-test "a buffer that's too small drops audio with a longer step and a pause too" with scenarios {
-  small = SpeakerPlan { name: "small", buffer: 90ms }
-  room = Room {
-    ..rooms.with_speakers([small, SpeakerPlan { name: "enough", buffer: 110ms }]),
-    duration: 20s,
-    step: 20ms,
-    television: TelevisionPlan { pauses: [period(8s, 2s)] },
-    gains: [Gains { name: "firm", kp: 0.5 }],
-  }
-
-  expect lipsync("show - firm", room) == CommandResult { stdout: small_and_enough }
-}
-
-const g = Gains { name: "g", kp: 0.5, ki: 0.05 }
 const quick = Gains { name: "quick", kp: 1.0, ki: 0.3 }
 const slow = Gains { name: "slow", kp: 0.3, ki: 0.1 }
 
@@ -294,6 +238,44 @@ test "nobody wins if each set of gains keeps a different speaker quiet" with sce
 
   expect lipsync("compare -", room) == CommandResult { stdout: no_winner }
 }
+
+const one_left = """
+  2 speakers for 30 s, 2 runs from seed 1
+
+           runs   first  time to  longest  disagreement    offset   lost  missing  offset
+  gains  passed  failed   lock s   mute s      worst ms  worst ms  locks       ms  rms ms
+  slow        2       -    10.64     0.00         0.071     0.044      0    0.000   0.019
+  quick       2       -     2.79     0.00         0.222     0.124      0    0.000   0.031
+
+  Left out for muting: slow
+  Chosen: quick
+  Confirmed: passed 2 of 2 fresh runs from seed 3.
+
+  """
+
+const none_left = """
+  2 speakers for 30 s, 2 runs from seed 1
+
+           runs   first  time to  longest  disagreement    offset   lost  missing  offset
+  gains  passed  failed   lock s   mute s      worst ms  worst ms  locks       ms  rms ms
+  slow        2       -    10.64     0.00         0.071     0.044      0    0.000   0.019
+  quick       0       1     2.79     0.00         0.222    *0.124      0    0.000   0.031
+
+  Left out for muting: slow
+  No gains are left to choose from.
+
+  """
+
+test "tune never chooses gains that are left out for muting" with scenarios {
+  (targets, expected) = each(
+    (Targets { lock: 15s }, CommandResult { stdout: one_left }),
+    (Targets { offset: 100us }, CommandResult { exit_code: 3, stdout: none_left }),
+  )
+
+  expect lipsync("tune - --runs 2", Room { ..two_speeds([slow, quick]), targets }) == expected
+}
+
+// ---- Grids, targets and tune ----
 
 fn grid_of_two() -> Room {
   Room { ..two_speeds([]), grid: Grid { kp: [0.5, 2.0], ki: [0.3] } }
@@ -404,42 +386,6 @@ test "tune stars what's over its target, and counts losses run by run" with scen
   expect lipsync("tune - --runs 3", room) == CommandResult { exit_code: 3, stdout: none_passed }
 }
 
-const one_left = """
-  2 speakers for 30 s, 2 runs from seed 1
-
-           runs   first  time to  longest  disagreement    offset   lost  missing  offset
-  gains  passed  failed   lock s   mute s      worst ms  worst ms  locks       ms  rms ms
-  slow        2       -    10.64     0.00         0.071     0.044      0    0.000   0.019
-  quick       2       -     2.79     0.00         0.222     0.124      0    0.000   0.031
-
-  Left out for muting: slow
-  Chosen: quick
-  Confirmed: passed 2 of 2 fresh runs from seed 3.
-
-  """
-
-const none_left = """
-  2 speakers for 30 s, 2 runs from seed 1
-
-           runs   first  time to  longest  disagreement    offset   lost  missing  offset
-  gains  passed  failed   lock s   mute s      worst ms  worst ms  locks       ms  rms ms
-  slow        2       -    10.64     0.00         0.071     0.044      0    0.000   0.019
-  quick       0       1     2.79     0.00         0.222    *0.124      0    0.000   0.031
-
-  Left out for muting: slow
-  No gains are left to choose from.
-
-  """
-
-test "tune never chooses gains that are left out for muting" with scenarios {
-  (targets, expected) = each(
-    (Targets { lock: 15s }, CommandResult { stdout: one_left }),
-    (Targets { offset: 100us }, CommandResult { exit_code: 3, stdout: none_left }),
-  )
-
-  expect lipsync("tune - --runs 2", Room { ..two_speeds([slow, quick]), targets }) == expected
-}
-
 fn jittery_rear() -> Room {
   network = Conditions { delay: 4ms, jitter: 2ms, timing_loss_percent: 10.0 }
   Room {
@@ -479,9 +425,134 @@ test "tune exits with 1 for a room with no targets, and with 2 for no runs" with
   expect lipsync("tune - --runs 0", jittery_rear()).exit_code == 2
 }
 
-fn with_copies(wait: Duration, take speakers: List<SpeakerPlan>) -> Room {
-  repeating(Room { ..rooms.with_speakers(speakers), duration: 5s }, wait)
+// ---- Which mutes are missing audio ----
+
+const outages_of_each_length = """
+  g (kp 0.5, ki 0.05): 3 speakers for 8 s, seed 1
+
+           time to  longest   offset                peak   lost    empty   missing     lowest
+  speaker   lock s   mute s  mean ms    rms  worst   ppm  locks  buffers        ms  buffer ms
+  short       1.77     0.00    0.000  0.000  0.000     0      0        0    80.000     10.000
+  long        1.77     1.20    0.000  0.000  0.000     0      1        1  1210.000      0.000
+  twice       1.77     1.90    0.000  0.000  0.000     0      2        2  3120.000      0.000
+
+             samples                               dropped  for lack   by a
+  speaker  delivered  consumed  dropped  buffered  as late   of room   jump
+  short       379200    343200    31680      4320        0         0  31680
+  long        373440    337440    31680      4320        0         0  31680
+  twice       277920    246240    31680         0        0         0  31680
+
+  """
+
+test "the mute after an outage is missing audio, so a longer outage misses more" with scenarios {
+  speakers: List<SpeakerPlan> = [
+    cut_off("short", [period(2s, 80ms)]),
+    cut_off("long", [period(2s, 200ms)]),
+    cut_off("twice", [period(2s, 200ms), period(6s, 2s)]),
+  ]
+
+  room = Room { ..rooms.with_speakers(speakers), duration: 8s, gains: [g] }
+  expect lipsync("show - g", room) == CommandResult { stdout: outages_of_each_length }
 }
+
+const silent_to_the_end = """
+  1 speaker for 60 s, 10 runs from seed 1
+
+           runs   first  time to  longest  disagreement    offset   lost     missing  offset
+  gains  passed  failed   lock s   mute s      worst ms  worst ms  locks          ms  rms ms
+  g           0       1     1.77    57.90             -     0.000      1  *57910.000   0.000
+
+  No gains passed every run.
+
+  """
+
+test "a speaker that never comes back fails a target for missing audio" with scenarios {
+  room = Room {
+    ..rooms.with_speakers([cut_off("a", [period(2s, 58s)])]),
+    duration: 60s,
+    gains: [g],
+    targets: Targets { lock: 5s, offset: 1ms, missing: 20ms },
+  }
+
+  expect lipsync("tune -", room) == CommandResult { exit_code: 3, stdout: silent_to_the_end }
+}
+
+const old_timestamps = """
+  1 speaker for 8 s, seed 1
+
+         time to  longest  disagreement         offset         peak   lost    empty   missing
+  gains   lock s   mute s        rms ms  worst  rms ms  worst   ppm  locks  buffers        ms
+  g         1.77     1.11             -      -   0.000  0.000     0      1        0  1120.000
+
+  Of the gains that locked every speaker:
+    quickest to lock:       g
+    closest to the picture: g
+
+  """
+
+test "the mute after old timestamps is missing audio, and that after a pause isn't" with scenarios {
+  room = Room {
+    ..rooms.with_speakers([cut_off("a", [period(3s, 5ms)])]),
+    duration: 8s,
+    timing: Timing { holdover: 400ms },
+    television: TelevisionPlan { pauses: [period(6s, 500ms)] },
+    gains: [g],
+  }
+
+  expect lipsync("compare -", room) == CommandResult { stdout: old_timestamps }
+}
+
+const two_strays = """
+  1 speaker for 20 s, seed 1
+
+         time to  longest  disagreement         offset         peak   lost    empty   missing
+  gains   lock s   mute s        rms ms  worst  rms ms  worst   ppm  locks  buffers        ms
+  none      1.27     0.52             -      -   0.586  1.001     0      2        0  1040.000
+  g         1.27     0.00             -      -   0.130  0.202   127      0        0     0.000
+
+  Of the gains that locked every speaker:
+    quickest to lock:       g
+    closest to the picture: g
+    left out for muting:    none
+
+  """
+
+test "the mute after each stray is missing audio" with scenarios {
+  room = Room {
+    ..rooms.with_speakers([drifting("a", 110.0)]),
+    duration: 20s,
+    lock: LockRule { tolerance: 250us, hold: 500ms, resync: 1ms },
+    gains: [Gains { name: "none", kp: 0.0 }, g],
+  }
+
+  expect lipsync("compare -", room) == CommandResult { stdout: two_strays }
+}
+
+const muted_since_a_pause = """
+  1 speaker for 8 s, seed 1
+
+         time to  longest  disagreement         offset         peak   lost    empty  missing
+  gains   lock s   mute s        rms ms  worst  rms ms  worst   ppm  locks  buffers       ms
+  g         1.77     4.00             -      -   0.000  0.000     0      0        0    0.000
+
+  Of the gains that locked every speaker:
+    quickest to lock:       g
+    closest to the picture: g
+
+  """
+
+test "a mute that a pause began isn't missing audio, even if an outage prolongs it" with scenarios {
+  room = Room {
+    ..rooms.with_speakers([cut_off("a", [period(3500ms, 5s)])]),
+    duration: 8s,
+    television: TelevisionPlan { pauses: [period(3s, 1s)] },
+    gains: [g],
+  }
+
+  expect lipsync("compare -", room) == CommandResult { stdout: muted_since_a_pause }
+}
+
+// ---- Copies of packets ----
 
 fn firm_alone(seconds: Int, row: Str) -> Text {
   """
@@ -649,129 +720,72 @@ test "a copy with no wait is a mistake in the room" with scenarios {
   expect run_on_file("compare -", file) == CommandResult { exit_code: 1, stderr }
 }
 
-const outages_of_each_length = """
-  g (kp 0.5, ki 0.05): 3 speakers for 8 s, seed 1
+// ---- The size of a buffer ----
+
+const one_in_ten_dropped = """
+  firm (kp 0.5, ki 0): 1 speaker for 20 s, seed 1
 
            time to  longest   offset                peak   lost    empty   missing     lowest
   speaker   lock s   mute s  mean ms    rms  worst   ppm  locks  buffers        ms  buffer ms
-  short       1.77     0.00    0.000  0.000  0.000     0      0        0    80.000     10.000
-  long        1.77     1.20    0.000  0.000  0.000     0      1        1  1210.000      0.000
-  twice       1.77     1.90    0.000  0.000  0.000     0      2        2  3120.000      0.000
+  left        1.77     0.00    0.000  0.000  0.000     0      0        0  1820.000     80.000
 
              samples                               dropped  for lack   by a
   speaker  delivered  consumed  dropped  buffered  as late   of room   jump
-  short       379200    343200    31680      4320        0         0  31680
-  long        373440    337440    31680      4320        0         0  31680
-  twice       277920    246240    31680         0        0         0  31680
+  left        959040    830880   124320      3840        0     92640  31680
 
   """
 
-test "the mute after an outage is missing audio, so a longer outage misses more" with scenarios {
-  speakers: List<SpeakerPlan> = [
-    cut_off("short", [period(2s, 80ms)]),
-    cut_off("long", [period(2s, 200ms)]),
-    cut_off("twice", [period(2s, 200ms), period(6s, 2s)]),
-  ]
+const exact_fit = """
+  firm (kp 0.5, ki 0): 1 speaker for 20 s, seed 1
 
-  room = Room { ..rooms.with_speakers(speakers), duration: 8s, gains: [g] }
-  expect lipsync("show - g", room) == CommandResult { stdout: outages_of_each_length }
-}
+           time to  longest   offset                peak   lost    empty  missing     lowest
+  speaker   lock s   mute s  mean ms    rms  worst   ppm  locks  buffers       ms  buffer ms
+  left        1.77     0.00    0.000  0.000  0.000     0      0        0    0.000     90.000
 
-const silent_to_the_end = """
-  1 speaker for 60 s, 10 runs from seed 1
-
-           runs   first  time to  longest  disagreement    offset   lost     missing  offset
-  gains  passed  failed   lock s   mute s      worst ms  worst ms  locks          ms  rms ms
-  g           0       1     1.77    57.90             -     0.000      1  *57910.000   0.000
-
-  No gains passed every run.
+             samples                               dropped  for lack   by a
+  speaker  delivered  consumed  dropped  buffered  as late   of room   jump
+  left        959040    923040    31680      4320        0         0  31680
 
   """
 
-test "a speaker that never comes back fails a target for missing audio" with scenarios {
+test "a lead of 100 ms needs a buffer of 100 ms, and 99 isn't enough" with scenarios {
+  (buffer, stdout) =
+    each((91ms, one_in_ten_dropped), (99ms, one_in_ten_dropped), (100ms, exact_fit))
   room = Room {
-    ..rooms.with_speakers([cut_off("a", [period(2s, 58s)])]),
-    duration: 60s,
-    gains: [g],
-    targets: Targets { lock: 5s, offset: 1ms, missing: 20ms },
-  }
-
-  expect lipsync("tune -", room) == CommandResult { exit_code: 3, stdout: silent_to_the_end }
-}
-
-const old_timestamps = """
-  1 speaker for 8 s, seed 1
-
-         time to  longest  disagreement         offset         peak   lost    empty   missing
-  gains   lock s   mute s        rms ms  worst  rms ms  worst   ppm  locks  buffers        ms
-  g         1.77     1.11             -      -   0.000  0.000     0      1        0  1120.000
-
-  Of the gains that locked every speaker:
-    quickest to lock:       g
-    closest to the picture: g
-
-  """
-
-test "the mute after old timestamps is missing audio, and that after a pause isn't" with scenarios {
-  room = Room {
-    ..rooms.with_speakers([cut_off("a", [period(3s, 5ms)])]),
-    duration: 8s,
-    timing: Timing { holdover: 400ms },
-    television: TelevisionPlan { pauses: [period(6s, 500ms)] },
-    gains: [g],
-  }
-
-  expect lipsync("compare -", room) == CommandResult { stdout: old_timestamps }
-}
-
-const two_strays = """
-  1 speaker for 20 s, seed 1
-
-         time to  longest  disagreement         offset         peak   lost    empty   missing
-  gains   lock s   mute s        rms ms  worst  rms ms  worst   ppm  locks  buffers        ms
-  none      1.27     0.52             -      -   0.586  1.001     0      2        0  1040.000
-  g         1.27     0.00             -      -   0.130  0.202   127      0        0     0.000
-
-  Of the gains that locked every speaker:
-    quickest to lock:       g
-    closest to the picture: g
-    left out for muting:    none
-
-  """
-
-test "the mute after each stray is missing audio" with scenarios {
-  room = Room {
-    ..rooms.with_speakers([drifting("a", 110.0)]),
+    ..rooms.with_speakers([SpeakerPlan { name: "left", buffer }]),
     duration: 20s,
-    lock: LockRule { tolerance: 250us, hold: 500ms, resync: 1ms },
-    gains: [Gains { name: "none", kp: 0.0 }, g],
+    gains: [Gains { name: "firm", kp: 0.5 }],
   }
 
-  expect lipsync("compare -", room) == CommandResult { stdout: two_strays }
+  expect lipsync("show - firm", room) == CommandResult { stdout }
 }
 
-const muted_since_a_pause = """
-  1 speaker for 8 s, seed 1
+const small_and_enough = """
+  firm (kp 0.5, ki 0): 2 speakers for 20 s, seed 1
 
-         time to  longest  disagreement         offset         peak   lost    empty  missing
-  gains   lock s   mute s        rms ms  worst  rms ms  worst   ppm  locks  buffers       ms
-  g         1.77     4.00             -      -   0.000  0.000     0      0        0    0.000
+           time to  longest   offset                peak   lost    empty   missing     lowest
+  speaker   lock s   mute s  mean ms    rms  worst   ppm  locks  buffers        ms  buffer ms
+  small       1.80     1.04    0.000  0.000  0.000     0      0        0  3040.000     60.000
+  enough      1.80     1.04    0.000  0.000  0.000     0      0        0     0.000     80.000
 
-  Of the gains that locked every speaker:
-    quickest to lock:       g
-    closest to the picture: g
+             samples                               dropped  for lack   by a
+  speaker  delivered  consumed  dropped  buffered  as late   of room   jump
+  small       862080    660480   197760      3840        0    165120  32640
+  enough      862080    825600    32640      3840        0         0  32640
 
   """
 
-test "a mute that a pause began isn't missing audio, even if an outage prolongs it" with scenarios {
+test "a buffer that's too small drops audio with a longer step and a pause too" with scenarios {
+  small = SpeakerPlan { name: "small", buffer: 90ms }
   room = Room {
-    ..rooms.with_speakers([cut_off("a", [period(3500ms, 5s)])]),
-    duration: 8s,
-    television: TelevisionPlan { pauses: [period(3s, 1s)] },
-    gains: [g],
+    ..rooms.with_speakers([small, SpeakerPlan { name: "enough", buffer: 110ms }]),
+    duration: 20s,
+    step: 20ms,
+    television: TelevisionPlan { pauses: [period(8s, 2s)] },
+    gains: [Gains { name: "firm", kp: 0.5 }],
   }
 
-  expect lipsync("compare -", room) == CommandResult { stdout: muted_since_a_pause }
+  expect lipsync("show - firm", room) == CommandResult { stdout: small_and_enough }
 }
 
 const early_pause = """
