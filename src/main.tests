@@ -132,6 +132,17 @@ test "trace shows a gap, a pause, and an offset that the speaker can't see" with
   expect rows[4].starts_with("40,paused,fast,muted,,,")
 }
 
+test "trace takes the first step at or after each interval, and quotes a name" with scenarios {
+  plan = SpeakerPlan { ..perfect(), name: `rear, "left"` }
+  room = Room { ..rooms.with_speakers([plan]), duration: 70ms, gains: [g] }
+  expect lipsync("trace - g --every 25ms", room).stdout.lines() == [
+    "time_s,picture,speaker,sound,offset_ms,estimate_ms,correction_ppm,buffered_ms",
+    `0,playing,"rear, ""left""",muted,,,0.00,0.000`,
+    `0.03,playing,"rear, ""left""",muted,,,0.00,20.000`,
+    `0.05,playing,"rear, ""left""",muted,,,0.00,40.000`,
+  ]
+}
+
 test "every command takes --seed in place of the room's" with scenarios {
   command = each("compare -", "show - plain", "trace - plain")
   chosen = lipsync("{command} --seed 7", noisy_pair())
@@ -146,6 +157,78 @@ test "a bad room exits with 1, and a missing file or a bad command line with 2" 
   expect lipsync("compare x", pair())
     == CommandResult { exit_code: 2, stderr: "lipsync: \"x\": no such file or folder\n" }
   expect lipsync("compare", pair()).exit_code == 2
+}
+
+test "a speaker that joins just as the run ends is a mistake in the room" with scenarios {
+  rear = SpeakerPlan { ..perfect(), name: "rear", joins_at: 5s }
+  room = Room { ..rooms.with_speakers([perfect(), rear]), duration: 5s }
+  stderr = "lipsync: the run ends before \"rear\" joins\n"
+  expect lipsync("compare -", room) == CommandResult { exit_code: 1, stderr }
+}
+
+// ---- Asking for the time ----
+
+const asking_every_step = """
+  g (kp 0.5, ki 0.05): 1 speaker for 4 s, seed 1
+
+           time to  longest   offset                peak   lost    empty  missing     lowest
+  speaker   lock s   mute s  mean ms    rms  worst   ppm  locks  buffers       ms  buffer ms
+  a           1.11     0.00    0.000  0.000  0.000     0      0        0    0.000     90.000
+
+             samples                               dropped  for lack  by a
+  speaker  delivered  consumed  dropped  buffered  as late   of room  jump
+  a           191040    186720        0      4320        0         0     0
+
+  """
+
+test "an interval that's shorter than a step acts as one step" with scenarios {
+  room = Room {
+    ..rooms.with_speakers([SpeakerPlan { ..perfect(), name: "a" }]),
+    duration: 4s,
+    timing: Timing { interval: each(1ms, 10ms) },
+    gains: [g],
+  }
+
+  expect lipsync("show - g", room) == CommandResult { stdout: asking_every_step }
+}
+
+const unequal_delays = """
+  2 speakers for 5 s, seed 1
+
+         time to  longest  disagreement         offset         peak   lost    empty  missing
+  gains   lock s   mute s        rms ms  worst  rms ms  worst   ppm  locks  buffers       ms
+  g         1.77     0.00         3.000  3.000   2.121  3.000     0      0        0    0.000
+
+  Of the gains that locked every speaker:
+    quickest to lock:       g
+    closest together:       g
+    closest to the picture: g
+
+  """
+
+test "a speaker with unequal delays locks, and is out by half their difference" with scenarios {
+  network = Conditions { delay: 1ms, return_delay: 7ms }
+  uneven = SpeakerPlan { ..perfect(), name: "uneven", network }
+  room = Room { ..rooms.with_speakers([perfect(), uneven]), duration: 5s, gains: [g] }
+  expect lipsync("compare -", room) == CommandResult { stdout: unequal_delays }
+}
+
+const one_never_locks = """
+  2 speakers for 3 s, seed 1
+
+         time to  longest  disagreement         offset         peak   lost    empty  missing
+  gains   lock s   mute s        rms ms  worst  rms ms  worst   ppm  locks  buffers       ms
+  g        never     0.00             -      -   0.000  0.000     0      0        0    0.000
+
+  No gains locked every speaker.
+
+  """
+
+test "no gains win if one speaker never gets a reply" with scenarios {
+  network = Conditions { timing_loss_percent: 100.0 }
+  deaf = SpeakerPlan { ..perfect(), name: "deaf", network }
+  room = Room { ..rooms.with_speakers([perfect(), deaf]), duration: 3s, gains: [g] }
+  expect lipsync("compare -", room) == CommandResult { stdout: one_never_locks }
 }
 
 // ---- Gains that are left out for muting ----
@@ -419,6 +502,31 @@ test "a choice that fails a fresh run isn't confirmed, and no other is tried" wi
   expect shown.lines()[4].starts_with("rear        9.28")
 }
 
+const past_the_largest_seed = """
+  1 speaker for 6 s, 2 runs from seed 18446744073709551614
+
+           runs   first  time to  longest  disagreement    offset   lost  missing  offset
+  gains  passed  failed   lock s   mute s      worst ms  worst ms  locks       ms  rms ms
+  g           2       -     1.77     1.02             -     0.000      0    0.000   0.000
+
+  Chosen: g
+  Confirmed: passed 2 of 2 fresh runs from seed 0.
+
+  """
+
+test "the fresh runs go on from seed 0 after the largest seed" with scenarios {
+  room = Room {
+    ..rooms.with_speakers([perfect()]),
+    duration: 6s,
+    television: TelevisionPlan { pauses: [period(3s, 1s)] },
+    gains: [g],
+    targets: Targets { mute: 1020ms, missing: 0s },
+  }
+
+  expect lipsync("tune - --runs 2 --seed 18446744073709551614", room)
+    == CommandResult { stdout: past_the_largest_seed }
+}
+
 test "tune exits with 1 for a room with no targets, and with 2 for no runs" with scenarios {
   expect lipsync("tune -", two_speeds([quick, slow]))
     == CommandResult { exit_code: 1, stderr: "lipsync: tune needs a room with \"targets\"\n" }
@@ -550,6 +658,31 @@ test "a mute that a pause began isn't missing audio, even if an outage prolongs 
   }
 
   expect lipsync("compare -", room) == CommandResult { stdout: muted_since_a_pause }
+}
+
+const regained_in_a_pause = """
+  1 speaker for 6 s, seed 1
+
+         time to  longest  disagreement         offset         peak   lost    empty   missing
+  gains   lock s   mute s        rms ms  worst  rms ms  worst   ppm  locks  buffers        ms
+  g         1.84     2.17             -      -   0.000  0.000     0      1        1  1130.000
+
+  Of the gains that locked every speaker:
+    quickest to lock:       g
+    closest to the picture: g
+
+  """
+
+test "a lock that's regained in a pause ends the missing audio, but not the longest mute"
+    with scenarios {
+  room = Room {
+    ..rooms.with_speakers([cut_off("a", [period(2s, 110ms)], delay: 40ms)]),
+    duration: 6s,
+    television: TelevisionPlan { pauses: [period(3180ms, 500ms)] },
+    gains: [g],
+  }
+
+  expect lipsync("compare -", room) == CommandResult { stdout: regained_in_a_pause }
 }
 
 // ---- Copies of packets ----
@@ -812,6 +945,36 @@ test "after an early pause, a buffer as long as the lead has room for every pack
   }
 
   expect lipsync("show - g", room) == CommandResult { stdout: early_pause }
+}
+
+const small_after_a_pause = """
+  g (kp 0.5, ki 0.05): 2 speakers for 5 s, seed 1
+
+           time to  longest   offset                peak   lost    empty  missing     lowest
+  speaker   lock s   mute s  mean ms    rms  worst   ppm  locks  buffers       ms  buffer ms
+  small       1.55     0.00    0.000  0.000  0.000     0      0        0  960.000     50.000
+  enough      1.53     0.00    0.000  0.000  0.000     0      0        0    0.000     90.000
+
+             samples                               dropped  for lack   by a
+  speaker  delivered  consumed  dropped  buffered  as late   of room   jump
+  small       191040    100320    88320      2400        0     67200  21120
+  enough      191040    166560    20160      4320        0         0  20160
+
+  """
+
+test "after an early pause, a buffer that's too small still drops audio" with scenarios {
+  speakers = [("small", 60ms), ("enough", 120ms)].map(((name, buffer)) => {
+    SpeakerPlan { ..cut_off(name, [period(1500ms, 5ms)]), buffer }
+  })
+
+  room = Room {
+    ..rooms.with_speakers(speakers),
+    duration: 5s,
+    television: TelevisionPlan { pauses: [period(500ms, 1s)] },
+    gains: [g],
+  }
+
+  expect lipsync("show - g", room) == CommandResult { stdout: small_after_a_pause }
 }
 
 // The samples that the only speaker of a room drops for lack of room.
