@@ -90,11 +90,16 @@ pub spec fn Buffer.held_before(self, sample: Int) -> Int { count_before(@spans, 
 // that step's packets may have arrived before any of them was played.
 pub fn Buffer.begin_step(edit self) { @just_consumed = 0 }
 
+fn Buffer.has_room_for(self, samples: Span) -> Bool {
+  samples.size() <= @capacity - @buffered - @just_consumed
+}
+
+fn Buffer.holds_any_of(self, samples: Span) -> Bool { @spans.any(span => span.overlaps(samples)) }
+
 // Whether `receive` would drop this packet for lack of room.
 pub fn Buffer.lacks_room_for(self, packet: Span) -> Bool {
   timely = packet.part_from(@cursor)
-  timely.size() > @capacity - @buffered - @just_consumed
-    and not @spans.any(span => span.overlaps(timely))
+  not @has_room_for(timely) and not @holds_any_of(timely)
 }
 
 // Keeps the part of a packet that's still ahead of the cursor, if that's new and there's room for
@@ -124,34 +129,29 @@ pub fn Buffer.receive(edit self, packet: Span) {
         or (is_new and fits and packet.has(sample) and sample >= @cursor))
   }
 
-  lacks_room = @lacks_room_for(packet)
+  // A speaker that asks `lacks_room_for` first is told just what will happen.
+  claim (@no_room > old @no_room) == (old self).lacks_room_for(packet)
+
   timely = packet.part_from(@cursor)
-  @newest = max(@newest, packet.end)
-  @delivered += packet.size()
-  @late += packet.size() - timely.size()
-  if timely.size() == 0 { return }
-
   prove every span in @spans {
-    if span.overlaps(timely) { (old self).holds(max(span.first, timely.first)) }
+    if span.overlaps(timely) { @holds(max(span.first, timely.first)) }
   }
 
-  if @spans.any(span => span.overlaps(timely)) {
-    @duplicate += timely.size()
-    return
+  @newest = max(@newest, packet.end)
+  if timely.size() > 0 {
+    if @holds_any_of(timely) {
+      @duplicate += timely.size()
+    } else if @has_room_for(timely) {
+      @buffered += timely.size()
+      add_span(edit @spans, timely)
+    } else {
+      proof fit_between(@spans + [timely], @cursor, @newest)
+      @no_room += timely.size()
+    }
   }
 
-  if lacks_room {
-    proof fit_between(@spans + [timely], @cursor, @newest)
-    @no_room += timely.size()
-    return
-  }
-
-  @buffered += timely.size()
-  if @spans.find_where(span => span.end == timely.first) is some(at) {
-    @spans[at] = Span { first: @spans[at].first, end: timely.end }
-  } else {
-    @spans.push(timely)
-  }
+  @late += packet.size() - timely.size()
+  @delivered += packet.size()
 }
 
 // Plays the next `count` positions of the stream. Returns how many had no sample, and were silent.
@@ -180,6 +180,15 @@ pub fn Buffer.skip_to(edit self, sample: Size) {
   passed = remove_before(edit @spans, @cursor)
   @buffered -= passed
   @skipped += passed
+}
+
+// It extends the span that it follows, if there is one, so that unbroken audio stays one span.
+fn add_span(edit spans: List<Span>, added: Span) {
+  if spans.find_where(span => span.end == added.first) is some(at) {
+    spans[at] = Span { first: spans[at].first, end: added.end }
+  } else {
+    spans.push(added)
+  }
 }
 
 // Returns how many samples it removed.
