@@ -93,10 +93,14 @@ pub fn Filter.add(edit self, exchange: Exchange) {
   }
 }
 
-// What the television's clock shows when the speaker's shows `now`, or none if the filter has heard
-// too little, or nothing for too long.
+// It doesn't if it has heard too little, or nothing for too long.
+pub fn Filter.knows_time(self, now: Duration) -> Bool {
+  @exchanges >= exchanges_to_trust and now - @last_heard <= @timing.holdover
+}
+
+// What the television's clock shows when the speaker's shows `now`, if the filter knows.
 pub fn Filter.television_time(self, now: Duration) -> Duration? {
   belief = try @belief
-  if @exchanges < exchanges_to_trust or now - @last_heard > @timing.holdover { return none }
+  if not @knows_time(now) { return none }
   now + units.duration(belief.offset_at(now))
 }

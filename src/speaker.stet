@@ -1,6 +1,6 @@
 // A speaker's firmware. All that it's ever told is what its own clock shows and which messages have
 // arrived.
-import ./buffer { Buffer }
+import ./buffer { Buffer, Span }
 import ./controller { Controller, Gains, Limits }
 import ./filter { Filter, Timing }
 import ./gate { Estimate, Gate, LockRule }
@@ -206,7 +206,11 @@ fn Speaker.adjust(edit self, now: Duration, inbox: [Message]) {
   claim @buffer.delivered == old @buffer.delivered + inbox.sum(message => samples_in(message))
 
   elapsed = now - @estimate.at
-  knew_time = @filter.television_time(now) is not none
+
+  // This is chosen before the inbox is read, because a reply in it may tell the speaker the time.
+  // Its buffer would then still be full of the newest audio, as it only jumps to the picture after
+  // the last message, and a packet behind that reply could be refused.
+  policy = @room_policy(now)
   for at, message in inbox {
     invariant @buffer.delivered
       == old @buffer.delivered + inbox[..at].sum(taken => samples_in(taken))
@@ -221,7 +225,7 @@ fn Speaker.adjust(edit self, now: Duration, inbox: [Message]) {
 
     match message {
       :timing(exchange) => @filter.add(exchange)
-      :audio(packet) => @receive(packet, elapsed, knew_time)
+      :audio(packet) => @receive(packet, policy)
     }
   }
 
@@ -238,38 +242,60 @@ fn Speaker.adjust(edit self, now: Duration, inbox: [Message]) {
   }
 }
 
-fn Speaker.receive(edit self, packet: Packet, elapsed: Duration, knew_time: Bool) {
+fn Speaker.receive(edit self, packet: Packet, policy: RoomPolicy) {
   if @timeline is not some(known) or packet.timeline.is_newer_than(known) {
     @timeline = packet.timeline
     @is_playing = false
   }
 
-  // A stopped speaker plays nothing, so it has to jump to make room. Until it knows the time, it
-  // can't tell what's due, so it keeps the newest audio. After that, it keeps what it may need.
-  newest = max(@buffer.newest, packet.samples.end)
-  if not @is_playing and newest > @buffer.capacity {
-    oldest_that_fits = newest - @buffer.capacity
-    if not knew_time {
-      @buffer.skip_to(oldest_that_fits)
-    } else if @buffer.lacks_room_for(packet.samples) {
-      @make_room(oldest_that_fits, elapsed)
-    }
-  }
-
+  if not @is_playing { @make_room(packet.samples, policy) }
   @buffer.receive(packet.samples)
 }
 
-// Jumps toward `sample`, but only over audio whose time had passed as this step began. If it jumped
-// over what it's waiting for, it would never start, and would hide a buffer that's too small.
-fn Speaker.make_room(edit self, sample: Size, elapsed: Duration) {
-  // Audio is sent just a lead ahead, so what doesn't fit in a buffer this long has passed, however
-  // wrong its estimate is.
-  if @stream.whole_samples(@stream.lead + elapsed) <= @buffer.capacity {
-    @buffer.skip_to(sample)
-  } else if @timeline is some(timeline) and @filter.television_time(@estimate.at) is some(began) {
-    passed = @stream.samples(timeline.position_at(max(began, timeline.since)))
-    @buffer.skip_to(stream.whole(min(passed, F64(sample))))
+// A stopped speaker plays nothing, so it has to jump to make room for a packet. This is how far it
+// may go. It never jumps over audio that would fit beside the newest.
+type RoomPolicy =
+  // It doesn't know the time, so it can't tell what's due, and always keeps the newest audio.
+  | keep_newest
+  // Its buffer holds a lead and this step. Audio is sent just a lead ahead, so whatever doesn't fit
+  // has passed, however wrong its estimate is.
+  | drop_overflow
+  // Its buffer is shorter, so it drops only what it believes had passed as the step began. If it
+  // jumped over what it's waiting for, it would never start, and would hide a buffer that's too
+  // small.
+  | drop_passed(step_began: Duration)
+
+// For the step that runs from the last estimate up to `now`.
+fn Speaker.room_policy(self, now: Duration) -> RoomPolicy {
+  if not @filter.knows_time(now) { return :keep_newest }
+
+  step_began = @estimate.at
+  reach = @stream.whole_samples(@stream.lead + (now - step_began))
+  if reach <= @buffer.capacity { :drop_overflow } else { :drop_passed(step_began) }
+}
+
+fn Speaker.make_room(edit self, packet: Span, policy: RoomPolicy) {
+  newest = max(@buffer.newest, packet.end)
+  if newest <= @buffer.capacity { return }
+
+  oldest_that_fits = newest - @buffer.capacity
+  match policy {
+    :keep_newest => @buffer.skip_to(oldest_that_fits)
+    :drop_overflow => if @buffer.lacks_room_for(packet) { @buffer.skip_to(oldest_that_fits) }
+    :drop_passed(step_began) => {
+      if @buffer.lacks_room_for(packet) and @passed_by(step_began) is some(passed) {
+        @buffer.skip_to(stream.whole(min(passed, F64(oldest_that_fits))))
+      }
+    }
   }
+}
+
+// The sample that it believes the picture had reached when its own clock showed `time`, or where
+// the picture has paused or resumed since. It's none if it can't tell.
+fn Speaker.passed_by(self, time: Duration) -> F64? {
+  timeline = try @timeline
+  television_time = try @filter.television_time(time)
+  @stream.samples(timeline.position_at(max(television_time, timeline.since)))
 }
 
 // Where it believes that the picture is, or none if that's paused or it can't tell.
