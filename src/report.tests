@@ -227,7 +227,7 @@ test "each figure is printed in its own column" {
     peak_correction_ppm: 3.0,
     lost_locks: 5,
     empty_buffers: 4,
-    gaps: 2 * 48,
+    gap_samples: 2 * 48,
     lost_mute: 4ms,
     least_buffered: 7ms,
   }
@@ -238,7 +238,7 @@ test "each figure is printed in its own column" {
     peak_correction_ppm: 30.0,
     lost_locks: 50,
     empty_buffers: 40,
-    gaps: 20 * 48,
+    gap_samples: 20 * 48,
     lost_mute: 40ms,
   }
 

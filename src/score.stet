@@ -48,21 +48,21 @@ pub data SpeakerScore {
   lost_locks: Size = 0,
   strays: Size = 0,  // locks that were lost to a large estimate, and not to the link
   empty_buffers: Size = 0,
-  gaps: Size = 0,              // samples that were due while it was unmuted, and weren't there
+  gap_samples: Size = 0,       // samples that were due while it was unmuted, and weren't there
   lost_mute: Duration = 0s,    // all the time that it stayed muted after those lost locks
   is_lock_lost: Bool = false,  // it hasn't been unmuted since the last of them
 }
 
 // The audio that these speakers missed between them.
 pub fn missing(speakers: [SpeakerScore], stream: Stream) -> Duration {
-  var total = stream.length(F64(speakers.sum(speaker => speaker.gaps)))
+  var total = stream.length(F64(speakers.sum(speaker => speaker.gap_samples)))
   for speaker in speakers { total += speaker.lost_mute }
   total
 }
 
 // Counts what went wrong in the step that led up to a reading.
 fn SpeakerScore.add_glitches(edit self, reading: Reading) {
-  @gaps += reading.glitches.missing
+  @gap_samples += reading.glitches.gap_samples
   if reading.glitches.lost_lock {
     @lost_locks += 1
     @is_lock_lost = true

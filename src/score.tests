@@ -107,13 +107,13 @@ test "a mute that never ends still counts, along with what caused it" {
   var score = Score(1)
   for _ in 0..5 { score.show([muted()]) }
   score.show([heard(0s)])
-  glitches = Glitches { missing: 7, lost_lock: true, ran_empty: true }
+  glitches = Glitches { gap_samples: 7, lost_lock: true, ran_empty: true }
   score.show([Reading { ..muted(), glitches }])
   score.show([muted()])
 
   speaker = score.speakers[0]
   expect (speaker.longest_mute, speaker.least_buffered) == (2s, 0s)
-  expect (score.lost_locks(), speaker.empty_buffers, speaker.gaps) == (1, 1, 7)
+  expect (score.lost_locks(), speaker.empty_buffers, speaker.gap_samples) == (1, 1, 7)
   expect speaker.lost_mute == 2s
 }
 
@@ -140,7 +140,7 @@ fn with_pause(take network: Conditions, pause: Period) -> Room {
 // The samples in the first speaker's gaps, its lost locks and its empty buffers.
 fn glitches_in(room: Room) -> (Size, Size, Size) {
   speaker = one_run(room, rooms.firm()).0.speakers[0]
-  (speaker.gaps, speaker.lost_locks, speaker.empty_buffers)
+  (speaker.gap_samples, speaker.lost_locks, speaker.empty_buffers)
 }
 
 test "a buffer that runs empty in the last step before a pause is counted" {
@@ -274,7 +274,7 @@ test "missing audio is the gaps, and the whole of each mute that follows a count
     readings = frames.filter_map(frame => frame.speakers[speaker])
     for step in 1..frames.size {
       if frames[step - 1].is_paused { continue }
-      gaps += readings[step].glitches.missing
+      gaps += readings[step].glitches.gap_samples
       if not readings[step].glitches.lost_lock { continue }
 
       length = readings[step..].find_where(reading => not reading.is_muted) else frames.size - step

@@ -517,8 +517,8 @@ test "a speaker plays each sample once if either copy came in time, and only mis
         twin.buffer.cursor - before.buffer.cursor,
         at => before.buffer.cursor + at,
       )
-      expect glitches.missing == due.count(sample => not arrived.has(sample))
-      expect twin.buffer.consumed - before.buffer.consumed == due.size - glitches.missing
+      expect glitches.gap_samples == due.count(sample => not arrived.has(sample))
+      expect twin.buffer.consumed - before.buffer.consumed == due.size - glitches.gap_samples
     }
 
     for packet in packets_in(input) {

@@ -17,7 +17,7 @@ pub data Settings {
 
 // What a listener would have noticed in one step.
 pub data Glitches {
-  missing: Size = 0,        // samples that were due while it was unmuted, and weren't there
+  gap_samples: Size = 0,    // samples that were due while it was unmuted, and weren't there
   lost_lock: Bool = false,  // it muted itself, and not for a pause
   ran_empty: Bool = false,  // it did that because its buffer had nothing left
 }
@@ -133,7 +133,7 @@ pub fn Speaker.step(edit self, now: Duration, inbox: [Message]) -> Glitches {
 
   claim @buffer.consumed
     == old @buffer.consumed + (old @buffer).held_before(old @buffer.cursor + due)
-  claim result.missing
+  claim result.gap_samples
     == if old @gate.is_muted { 0 } else { due - (@buffer.consumed - old @buffer.consumed) }
 
   // A packet may have arrived before any of those were played, so the buffer has room for both.
@@ -172,7 +172,7 @@ pub fn Speaker.step(edit self, now: Duration, inbox: [Message]) -> Glitches {
   @adjust(now, inbox)
   if not was_heard { return Glitches {} }
   lost_lock = ran_empty or (@gate.is_muted and @timeline == timeline)
-  Glitches { missing: silent, lost_lock, ran_empty }
+  Glitches { gap_samples: silent, lost_lock, ran_empty }
 }
 
 // Returns how many samples were missing. Playback goes on without them, so that it keeps its place.

@@ -120,9 +120,9 @@ test "a packet from before a pause doesn't undo it" {
 
 test "a lost packet is a gap, and a longer loss empties the buffer" {
   var bench = locked_bench()
-  expect bench.run(10ms, has_audio: false) + bench.run(1s) == [Glitches { missing: 10 }]
+  expect bench.run(10ms, has_audio: false) + bench.run(1s) == [Glitches { gap_samples: 10 }]
   expect bench.run(110ms, has_audio: false)
-    == [Glitches { missing: 10, lost_lock: true, ran_empty: true }]
+    == [Glitches { gap_samples: 10, lost_lock: true, ran_empty: true }]
   expect bench.run(1s) == [] and bench.speaker.gate.is_muted
   expect bench.run(200ms) == []
   expect bench.speaker.is_sounding() and bench.speaker.position() == bench.now
@@ -175,7 +175,7 @@ test "a wild timestamp doesn't strand it in the future" {
 
 test "a buffer that's shorter than the lead drops what it has no room for" {
   var bench = Bench(buffer: 50ms)
-  expect bench.run(10s).sum(glitches => glitches.missing) > 0
+  expect bench.run(10s).sum(glitches => glitches.gap_samples) > 0
   expect bench.speaker.buffer.no_room > 0
 }
 
