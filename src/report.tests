@@ -1,27 +1,28 @@
 import ./buffer { Span }
 import ./clock { Drift }
 import ./gate { LockRule }
+import ./made_up { Second }
 import ./muting
 import ./network { Conditions }
 import ./room { SpeakerPlan, TelevisionPlan }
 import ./rooms
 import ./schedule { Period }
-import ./score { Figures, Run, Second, SpeakerScore }
+import ./score { Figures, Run, SpeakerScore }
 
-fn made_up(name: Str, time_to_lock: Duration?, lost_locks: Size = 0) -> Trial {
+fn locking(name: Str, time_to_lock: Duration?, lost_locks: Size = 0) -> Trial {
   score = Score { speakers: [SpeakerScore { time_to_lock, lost_locks, strays: lost_locks }] }
   Trial { gains: Gains { name, kp: 0.0 }, score }
 }
 
 test "gains don't win by leaving a speaker muted, or by losing more locks" {
-  trials = [made_up("silent", none), made_up("flaky", 1s, 2), made_up("steady", 9s, 1)]
+  trials = [locking("silent", none), locking("flaky", 1s, 2), locking("steady", 9s, 1)]
   expect verdict(trials).lines()[1..]
     == ["  quickest to lock:       steady", "  left out for muting:    flaky"]
   expect verdict(trials[..1]) == "No gains locked every speaker.\n"
 }
 
 test "a tie names all the winners" {
-  trials = [made_up("a", 2s), made_up("b", 3s), made_up("c", 2s)]
+  trials = [locking("a", 2s), locking("b", 3s), locking("c", 2s)]
   expect verdict(trials).lines()[1..] == ["  quickest to lock:       a, c"]
 }
 
@@ -96,7 +97,7 @@ test "gains don't win by leaving the speakers muted for good after a pause" {
 }
 
 fn playing(name: Str, seconds: [Second], offset: Duration) -> Trial {
-  Trial { gains: Gains { name, kp: 0.0 }, score: score.of_seconds(seconds, offset) }
+  Trial { gains: Gains { name, kp: 0.0 }, score: made_up.of_seconds(seconds, offset) }
 }
 
 // The same seconds, muted as well wherever the Bool is true.
@@ -132,8 +133,8 @@ test "the closer gains win, unless they kept a speaker unmuted for under nine te
   ours = [first_run, second_run].map(run => run.map(both => both.0))
   theirs = [first_run, second_run].map(run => run.map(both => both.1))
   text = verdict([
-    Trial { gains: Gains { name: "near", kp: 0.0 }, score: score.of_runs(ours, place, 1ms) },
-    Trial { gains: Gains { name: "far", kp: 0.0 }, score: score.of_runs(theirs, place, 2ms) },
+    Trial { gains: Gains { name: "near", kp: 0.0 }, score: made_up.of_runs(ours, place, 1ms) },
+    Trial { gains: Gains { name: "far", kp: 0.0 }, score: made_up.of_runs(theirs, place, 2ms) },
   ])
 
   heard = [ours, theirs].map(runs => runs.sum(mutes => 1 + mutes.count(is_muted => not is_muted)))
@@ -147,7 +148,7 @@ type Heard = Int where 25 <= it <= 31
 data Outcome { left: Heard, right: Heard, is_locked: Bool, has_strayed: Bool }
 
 fn Outcome.trial(self, name: Str) -> Trial {
-  var trial = made_up(name, if @is_locked { 1s } else { none }, Int(@has_strayed))
+  var trial = locking(name, if @is_locked { 1s } else { none }, Int(@has_strayed))
   trial.score.unmuted_steps = [@left, @right]
   trial
 }
@@ -187,8 +188,8 @@ test "of any sets that tie, just the quiet and the straying ones are left out" (
 test "nine tenths is still exact when the runs add up to more than a Duration can hold" {
   (years, winner) = each((45_000, "near"), (44_999, "far"))
   text = verdict([
-    Trial { gains: Gains { name: "near", kp: 0.0 }, score: score.of_years(years, 1ms) },
-    Trial { gains: Gains { name: "far", kp: 0.0 }, score: score.of_years(50_000, 2ms) },
+    Trial { gains: Gains { name: "near", kp: 0.0 }, score: made_up.of_years(years, 1ms) },
+    Trial { gains: Gains { name: "far", kp: 0.0 }, score: made_up.of_years(50_000, 2ms) },
   ])
 
   expect text.contains("closest to the picture: {winner}\n")
@@ -275,7 +276,7 @@ test "each figure that misses its target is starred in its own column" {
     missing: 6ms,
   }
 
-  trial = Trial { ..made_up("firm", 1s), runs: [Run { seed: 7, figures }] }
+  trial = Trial { ..locking("firm", 1s), runs: [Run { seed: 7, figures }] }
   room = rooms.with_speakers([rooms.perfect()])
   expect cells(
     against_targets(room, targets, 1, [trial], Verdict { left_out: [], choice: none }),

@@ -1,8 +1,9 @@
-// Measures a run as a listener would, from the true offsets. Time in a pause doesn't count.
+// What a listener would make of a run, or of several. meter.stet does the measuring.
 import ./buffer { Buffer }
 import ./controller { Gains }
+import ./meter { Meter }
 import ./room { Room }
-import ./simulation { Frame, Reading }
+import ./simulation
 import ./stream { Stream }
 import ./units
 
@@ -14,7 +15,9 @@ pub type Errors {
   pub readonly worst: Duration? = none,
 }
 
-fn Errors.add(edit self, error: Duration) {
+pub fn Errors.new() -> Errors { Errors {} }
+
+pub fn Errors.add(edit self, error: Duration) {
   seconds = error.float_seconds()
   @count += 1
   @total += seconds
@@ -41,16 +44,14 @@ pub fn Errors.rms(self) -> Duration? {
 pub data SpeakerScore {
   time_to_lock: Duration? = none,  // from joining until it's first unmuted
   longest_mute: Duration = 0s,     // after that
-  muted_for: Duration = 0s,        // as of the last step
-  offset: Errors = Errors {},
+  offset: Errors = Errors(),
   peak_correction_ppm: F64 = 0.0,
   least_buffered: Duration? = none,
   lost_locks: Size = 0,
   strays: Size = 0,  // locks that were lost to a large estimate, and not to the link
   empty_buffers: Size = 0,
-  gap_samples: Size = 0,       // samples that were due while it was unmuted, and weren't there
-  lost_mute: Duration = 0s,    // all the time that it stayed muted after those lost locks
-  is_lock_lost: Bool = false,  // it hasn't been unmuted since the last of them
+  gap_samples: Size = 0,     // samples that were due while it was unmuted, and weren't there
+  lost_mute: Duration = 0s,  // all the time that it stayed muted after those lost locks
 }
 
 // The audio that these speakers missed between them.
@@ -60,83 +61,15 @@ pub fn missing(speakers: [SpeakerScore], stream: Stream) -> Duration {
   total
 }
 
-// Counts what went wrong in the step that led up to a reading.
-fn SpeakerScore.add_glitches(edit self, reading: Reading) {
-  @gap_samples += reading.glitches.gap_samples
-  if reading.glitches.lost_lock {
-    @lost_locks += 1
-    @is_lock_lost = true
-    if reading.estimate is not none { @strays += 1 }
-  }
-
-  if reading.glitches.ran_empty {
-    @empty_buffers += 1
-    @least_buffered = 0s
-  }
-}
-
-// Measures the step that begins with a reading.
-fn SpeakerScore.add(edit self, reading: Reading, step: Duration) {
-  if reading.is_muted {
-    @muted_for += step
-    if @time_to_lock is not none { @longest_mute = max(@longest_mute, @muted_for) }
-    if @is_lock_lost { @lost_mute += step }
-    return
-  }
-
-  if @time_to_lock is none { @time_to_lock = @muted_for }
-  @muted_for = 0s
-  @peak_correction_ppm = max(@peak_correction_ppm, reading.correction_ppm.abs())
-  @least_buffered = min(@least_buffered else reading.buffered, reading.buffered)
-  if heard_offset(reading) is some(offset) { @offset.add(offset) }
-}
-
-fn heard_offset(reading: Reading) -> Duration? {
-  if reading.is_sounding { reading.offset } else { none }
-}
-
 pub data Score {
   speakers: List<SpeakerScore>,
-  offset: Errors = Errors {},        // of every speaker that's heard
-  disagreement: Errors = Errors {},  // between the earliest and the latest, when several are heard
-  unmuted_steps: List<Size> = [],    // for each of the room's speakers, over all the runs
-  was_paused: Bool = false,          // as of the last frame
-}
-
-fn Score.new(speaker_count: Size) -> Score {
-  Score {
-    speakers: List.filled(speaker_count, SpeakerScore {}),
-    unmuted_steps: List.filled(speaker_count, 0),
-  }
-}
-
-fn Score.add(edit self, frame: Frame, step: Duration) {
-  for at, joined in frame.speakers {
-    reading = joined else continue
-    if not @was_paused { @speakers[at].add_glitches(reading) }
-
-    // It may get its lock back in a pause that it hasn't heard of yet.
-    if not reading.is_muted { @speakers[at].is_lock_lost = false }
-  }
-
-  @was_paused = frame.is_paused
-  if frame.is_paused { return }
-
-  for at, joined in frame.speakers {
-    reading = joined else continue
-    @speakers[at].add(reading, step)
-    if not reading.is_muted { @unmuted_steps[at] += 1 }
-  }
-
-  heard = frame.speakers.filter_map(joined => heard_offset(try joined))
-  for offset in heard { @offset.add(offset) }
-  if heard.size >= 2 and heard.min() is some(latest) and heard.max() is some(earliest) {
-    @disagreement.add(earliest - latest)
-  }
+  offset: Errors = Errors(),        // of every speaker that's heard
+  disagreement: Errors = Errors(),  // between the earliest and the latest, when several are heard
+  unmuted_steps: List<Size> = [],   // for each of the room's speakers, over all the runs
 }
 
 // Takes in another run, whose speakers are listed after this one's.
-fn Score.merge(edit self, other: Score) {
+pub fn Score.merge(edit self, other: Score) {
   @speakers.extend(other.speakers)
   @offset.merge(other.offset)
   @disagreement.merge(other.disagreement)
@@ -199,9 +132,9 @@ pub type Runs = Int where it >= 1, "must be at least 1"
 
 // Also returns each speaker's buffer as it is at the end.
 pub fn one_run(room: Room, gains: Gains) -> (Score, List<Buffer>) {
-  var score = Score(room.speakers.size)
-  buffers = simulation.run(room, gains, frame => score.add(frame, room.step))
-  (score, buffers)
+  var meter = Meter(room.speakers.size, room.step)
+  buffers = simulation.run(room, gains, frame => meter.add(frame))
+  (meter.score(), buffers)
 }
 
 // The figures of the run that `show` makes with that seed. Only claims and tests call this.
@@ -216,7 +149,7 @@ pub fn trial(room: Room, gains: Gains, runs: Runs = 1) -> Trial {
     run.seed == room.seed +% u64(at) and run.figures == figures_on(room, gains, run.seed)
   }
 
-  var pooled = Score(0), each_run = List<Run>(), seeded = copy room
+  var pooled = Score { speakers: [] }, each_run = List<Run>(), seeded = copy room
   for _ in 0..runs {
     (score, _) = one_run(seeded, gains)
     pooled.merge(score)

@@ -1,133 +1,12 @@
 import ./clock { Drift }
 import ./filter { Timing }
 import ./gate { LockRule }
+import ./made_up { heard, muted, playing }
 import ./network { Conditions }
 import ./room { SpeakerPlan, TelevisionPlan }
 import ./rooms
 import ./schedule { Period }
-import ./speaker { Glitches }
-
-fn heard(offset: Duration) -> Reading {
-  Reading {
-    is_muted: false,
-    is_sounding: true,
-    offset,
-    estimate: 0s,
-    correction_ppm: -20.0,
-    buffered: 90ms,
-    glitches: Glitches {},
-    input: simulation.Input { now: 0s, inbox: [] },
-  }
-}
-
-fn muted() -> Reading {
-  Reading { ..heard(1s), is_muted: true, is_sounding: false, correction_ppm: 300.0, buffered: 1ms }
-}
-
-// Adds a second in which the picture moves.
-fn Score.show(edit self, take speakers: List<Reading?>) {
-  @add(Frame { time: 0s, is_paused: false, speakers }, 1s)
-}
-
-fn Score.pause(edit self, take speakers: List<Reading?>) {
-  @add(Frame { time: 0s, is_paused: true, speakers }, 1s)
-}
-
-// A speaker's second. One that mutes itself with no estimate has lost its audio or its timestamps.
-pub data Second { is_muted: Bool, has_estimate: Bool }
-
-// The score of a room's only speaker, which is out by `offset` whenever it's heard.
-pub fn of_seconds(seconds: [Second], offset: Duration) -> Score {
-  var score = Score(1), was_muted = true
-  for second in seconds {
-    glitches = Glitches { lost_lock: not was_muted }
-    estimate: Duration? = if second.has_estimate { 5ms } else { none }
-    score.show([
-      if second.is_muted { Reading { ..muted(), estimate, glitches } } else { heard(offset) },
-    ])
-    was_muted = second.is_muted
-  }
-
-  score
-}
-
-// Pools runs of three speakers, which are all heard in the first second. After that, the one at
-// `place` is muted wherever its run says.
-pub fn of_runs(runs: [List<Bool>], place: Size, offset: Duration) -> Score {
-  var pooled = Score(0)
-  for mutes in runs {
-    var score = Score(3)
-    for is_muted in [false] + mutes {
-      var speakers: List<Reading?> = List.filled(3, heard(offset))
-      if is_muted { speakers[place] = muted() }
-      score.show(speakers)
-    }
-
-    pooled.merge(score)
-  }
-
-  pooled
-}
-
-// Pools runs of a year each, all through which a room's only speaker is heard.
-pub fn of_years(runs: Runs, offset: Duration) -> Score {
-  var year = Score(1), pooled = Score(0)
-  year.add(Frame { time: 0s, is_paused: false, speakers: [heard(offset)] }, 8760h)
-  for _ in 0..runs { pooled.merge(year) }
-  pooled
-}
-
-test "time to lock runs from each speaker's joining, and the room's is the slowest" {
-  var score = Score(2)
-  score.show([muted(), none])
-  score.show([heard(0s), muted()])
-  score.pause([muted(), muted()])
-  score.show([heard(0s), muted()])
-  expect score.time_to_lock() is none
-
-  score.show([heard(0s), heard(0s)])
-  expect score.speakers.map(speaker => speaker.time_to_lock) == [1s, 2s]
-  expect score.time_to_lock() == 2s
-}
-
-test "only what's heard counts as an offset or a disagreement" {
-  var score = Score(3)
-  score.show([heard(5ms), muted(), Reading { ..heard(1s), is_sounding: false }])
-  score.pause([heard(1s), heard(2s), none])
-  expect score.disagreement.rms() is none
-
-  score.show([heard(-1ms), heard(1ms), heard(-3ms)])
-  expect (score.offset.rms(), score.offset.worst) == (3ms, 5ms)
-  expect (score.disagreement.rms(), score.disagreement.worst) == (4ms, 4ms)
-  expect score.speakers[0].offset.mean() == 2ms
-  expect score.speakers[1].peak_correction_ppm == 20.0 and score.speakers[1].least_buffered == 90ms
-}
-
-test "a mute that never ends still counts, along with what caused it" {
-  var score = Score(1)
-  for _ in 0..5 { score.show([muted()]) }
-  score.show([heard(0s)])
-  glitches = Glitches { gap_samples: 7, lost_lock: true, ran_empty: true }
-  score.show([Reading { ..muted(), glitches }])
-  score.show([muted()])
-
-  speaker = score.speakers[0]
-  expect (speaker.longest_mute, speaker.least_buffered) == (2s, 0s)
-  expect (score.lost_locks(), speaker.empty_buffers, speaker.gap_samples) == (1, 1, 7)
-  expect speaker.lost_mute == 2s
-}
-
-test "a pause doesn't end the mute after a lost lock, unless the speaker is unmuted in it" {
-  (in_pause, lost_mute) = each((muted(), 3s), (heard(0s), 1s))
-  var score = Score(1)
-  score.show([heard(0s)])
-  score.show([Reading { ..muted(), glitches: Glitches { lost_lock: true } }])
-  score.pause([in_pause])
-  score.pause([muted()])
-  for _ in 0..2 { score.show([muted()]) }
-  score.show([heard(0s)])
-  expect (score.speakers[0].lost_mute, score.speakers[0].longest_mute) == (lost_mute, 3s)
-}
+import ./simulation { Frame }
 
 fn with_pause(take network: Conditions, pause: Period) -> Room {
   Room {
@@ -164,11 +43,9 @@ test "a pause hides no glitch from before it, and adds none from within it" (at:
 }
 
 test "pooled runs score as if they were one" {
-  var first = Score(2), second = Score(2)
-  first.show([heard(5ms), muted()])
-  second.show([heard(1ms), heard(-1ms)])
-  first.merge(second)
-  first.merge(Score(0))
+  var first = made_up.run_of([playing([heard(5ms), muted()])])
+  first.merge(made_up.run_of([playing([heard(1ms), heard(-1ms)])]))
+  first.merge(Score { speakers: [] })
   expect (first.offset.rms(), first.offset.worst, first.disagreement.rms()) == (3ms, 5ms, 2ms)
   expect first.time_to_lock() is none
 }

@@ -1,49 +1,50 @@
 import ./clock { Drift }
+import ./made_up { Second }
 import ./network { Conditions }
 import ./room { SpeakerPlan }
 import ./rooms
-import ./score { Figures, Run, Score, Second, SpeakerScore }
+import ./score { Figures, Run, Score, SpeakerScore }
 
 const no_lost_locks = Targets { lost_locks: 0 }
 
 fn named(name: Str) -> Gains { Gains { name, kp: 0.0 } }
 
 // Its one speaker is heard for that many seconds, and it has a run for each count of lost locks.
-fn made_up(name: Str, offset: Duration, heard: Size = 10, lost: [Int] = [0, 0]) -> Trial {
+fn with_runs(name: Str, offset: Duration, heard: Size = 10, lost: [Int] = [0, 0]) -> Trial {
   seconds = List.filled(heard, Second { is_muted: false, has_estimate: true })
   runs = lost.map(lost_locks => Run { seed: 1, figures: Figures { lost_locks } })
-  Trial { gains: named(name), score: score.of_seconds(seconds, offset), runs }
+  Trial { gains: named(name), score: made_up.of_seconds(seconds, offset), runs }
 }
 
 test "the lowest rms offset is chosen, and a tie goes to the first listed" {
-  trials = [made_up("far", 101us), made_up("z", -100us), made_up("a", 100us)]
+  trials = [with_runs("far", 101us), with_runs("z", -100us), with_runs("a", 100us)]
   expect choose(no_lost_locks, trials) == (named("z"), [])
 }
 
 test "one failed run rules gains out, however close they are" {
-  lucky = made_up("lucky", 1us, lost: each([1, 0, 0], [0, 1, 0], [0, 0, 1]))
-  expect choose(no_lost_locks, [lucky, made_up("sure", 1ms)]) == (named("sure"), [])
+  lucky = with_runs("lucky", 1us, lost: each([1, 0, 0], [0, 1, 0], [0, 0, 1]))
+  expect choose(no_lost_locks, [lucky, with_runs("sure", 1ms)]) == (named("sure"), [])
   expect choose(no_lost_locks, [lucky]) == (none, [])
 }
 
 test "gains are left out for muting beside a rival that fails, and only listed if they pass" {
-  quiet = made_up("quiet", 1us, heard: 8)
-  failing = [made_up("loud", 1ms, lost: [1]), made_up("both", 1us, heard: 8, lost: [1])]
+  quiet = with_runs("quiet", 1us, heard: 8)
+  failing = [with_runs("loud", 1ms, lost: [1]), with_runs("both", 1us, heard: 8, lost: [1])]
   expect choose(no_lost_locks, [quiet]) == (named("quiet"), [])
   expect choose(no_lost_locks, [quiet] + failing) == (none, [named("quiet")])
 }
 
 test "gains that stray are left out too, even if the targets allow it" {
-  var straying = made_up("straying", 1us, lost: [1])
+  var straying = with_runs("straying", 1us, lost: [1])
   straying.score.speakers[0].strays = 1
-  expect choose(Targets { lost_locks: 1 }, [straying, made_up("steady", 1ms)])
+  expect choose(Targets { lost_locks: 1 }, [straying, with_runs("steady", 1ms)])
     == (named("steady"), [named("straying")])
 }
 
 test "gains with no offset are chosen only if there are no others" {
   score = Score { speakers: [SpeakerScore { time_to_lock: 0s }], unmuted_steps: [10] }
-  unheard = Trial { ..made_up("unheard", 0s), score }
-  expect choose(no_lost_locks, [unheard, made_up("far", 1s)]) == (named("far"), [])
+  unheard = Trial { ..with_runs("unheard", 0s), score }
+  expect choose(no_lost_locks, [unheard, with_runs("far", 1s)]) == (named("far"), [])
   expect choose(no_lost_locks, [unheard]) == (named("unheard"), [])
 }
 
