@@ -40,13 +40,11 @@ pub fn Meter.score(self) -> Score {
     speakers: @speakers.map(speaker => speaker.score),
     offset: @offset,
     disagreement: @disagreement,
-    unmuted_steps: @speakers.map(speaker => speaker.unmuted_steps),
   }
 }
 
 type SpeakerMeter {
   score: SpeakerScore = SpeakerScore {},
-  unmuted_steps: Size = 0,
   muted_for: Duration = 0s,
   is_lock_lost: Bool = false,  // it hasn't been unmuted since a lost lock that was counted
 }
@@ -82,7 +80,7 @@ fn SpeakerMeter.begin_step(edit self, reading: Reading, step: Duration) {
 
   if score.time_to_lock is none { score.time_to_lock = @muted_for }
   @muted_for = 0s
-  @unmuted_steps += 1
+  score.unmuted_steps += 1
   score.peak_correction_ppm = max(score.peak_correction_ppm, reading.correction_ppm.abs())
   score.least_buffered = min(score.least_buffered else reading.buffered, reading.buffered)
   if heard_offset(reading) is some(offset) { score.offset.add(offset) }

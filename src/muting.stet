@@ -3,16 +3,17 @@ import ./score { Score, Trial }
 
 // It kept each speaker unmuted for at least nine tenths as long as the rival did.
 pub spec fn keeps_up_with(score: Score, rival: Score) -> Bool {
-  every at in 0..rival.unmuted_steps.size {
-    at < score.unmuted_steps.size and 10 * score.unmuted_steps[at] >= 9 * rival.unmuted_steps[at]
+  every at in 0..rival.speakers.size {
+    at < score.speakers.size
+      and 10 * score.speakers[at].unmuted_steps >= 9 * rival.speakers[at].unmuted_steps
   }
 }
 
 pub fn is_heard_far_more(rival: Score, score: Score) -> Bool {
   claim result == not keeps_up_with(score, rival)
 
-  for at, steps in rival.unmuted_steps {
-    if 10 * score.unmuted_steps[at] < 9 * steps { return true }
+  for at, theirs in rival.speakers {
+    if 10 * score.speakers[at].unmuted_steps < 9 * theirs.unmuted_steps { return true }
   }
 
   false

@@ -149,7 +149,8 @@ data Outcome { left: Heard, right: Heard, is_locked: Bool, has_strayed: Bool }
 
 fn Outcome.trial(self, name: Str) -> Trial {
   var trial = locking(name, if @is_locked { 1s } else { none }, Int(@has_strayed))
-  trial.score.unmuted_steps = [@left, @right]
+  trial.score.speakers[0].unmuted_steps = @left
+  trial.score.speakers.push(SpeakerScore { time_to_lock: 1s, unmuted_steps: @right })
   trial
 }
 

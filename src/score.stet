@@ -41,17 +41,54 @@ pub fn Errors.rms(self) -> Duration? {
   if @count == 0 { none } else { units.duration((@squares / F64(@count)).sqrt()) }
 }
 
+// How one speaker did, in one run or over several.
 pub data SpeakerScore {
-  time_to_lock: Duration? = none,  // from joining until it's first unmuted
+  time_to_lock: Duration? = none,  // from joining until it's first unmuted, or none if it never was
   longest_mute: Duration = 0s,     // after that
+  unmuted_steps: Size = 0,
   offset: Errors = Errors(),
   peak_correction_ppm: F64 = 0.0,
   least_buffered: Duration? = none,
   lost_locks: Size = 0,
   strays: Size = 0,  // locks that were lost to a large estimate, and not to the link
   empty_buffers: Size = 0,
-  gap_samples: Size = 0,     // samples that were due while it was unmuted, and weren't there
   lost_mute: Duration = 0s,  // all the time that it stayed muted after those lost locks
+
+  // Samples that were due while it was unmuted, and weren't there. Many long runs can have more
+  // than an Int holds.
+  gap_samples: i128 = 0,
+}
+
+// Takes in another run of the same speaker. It keeps the worse of each extreme, and adds up the
+// rest.
+fn SpeakerScore.merge(edit self, other: SpeakerScore) {
+  // A good run can't hide a bad one.
+  claim (@time_to_lock is none) == (old @time_to_lock is none or other.time_to_lock is none)
+  claim every run in [old self, other] {
+    run.longest_mute <= @longest_mute
+      and run.lost_locks <= @lost_locks
+      and if @time_to_lock is some(slowest) { run.time_to_lock is some(time) and time <= slowest }
+  }
+
+  @time_to_lock = if @time_to_lock is some(ours) and other.time_to_lock is some(theirs) {
+    max(ours, theirs)
+  } else {
+    none
+  }
+
+  @longest_mute = max(@longest_mute, other.longest_mute)
+  @peak_correction_ppm = max(@peak_correction_ppm, other.peak_correction_ppm)
+  if other.least_buffered is some(least) {
+    @least_buffered = min(@least_buffered else least, least)
+  }
+
+  @offset.merge(other.offset)
+  @unmuted_steps += other.unmuted_steps
+  @lost_locks += other.lost_locks
+  @strays += other.strays
+  @empty_buffers += other.empty_buffers
+  @lost_mute += other.lost_mute
+  @gap_samples += other.gap_samples
 }
 
 // The audio that these speakers missed between them.
@@ -61,20 +98,21 @@ pub fn missing(speakers: [SpeakerScore], stream: Stream) -> Duration {
   total
 }
 
+// How a room did, in one run or over several.
 pub data Score {
-  speakers: List<SpeakerScore>,
+  speakers: List<SpeakerScore>,     // one for each of the room's, in its order
   offset: Errors = Errors(),        // of every speaker that's heard
   disagreement: Errors = Errors(),  // between the earliest and the latest, when several are heard
-  unmuted_steps: List<Size> = [],   // for each of the room's speakers, over all the runs
 }
 
-// Takes in another run, whose speakers are listed after this one's.
+// Takes in another run of the same room. A score with no speakers stands for no runs.
 pub fn Score.merge(edit self, other: Score) {
-  @speakers.extend(other.speakers)
+  for at, speaker in other.speakers {
+    if at < @speakers.size { @speakers[at].merge(speaker) } else { @speakers.push(speaker) }
+  }
+
   @offset.merge(other.offset)
   @disagreement.merge(other.disagreement)
-  @unmuted_steps.grow_to(other.unmuted_steps.size, 0)
-  for at, steps in other.unmuted_steps { @unmuted_steps[at] += steps }
 }
 
 // That of the slowest speaker, or none if one never locked.
@@ -93,7 +131,7 @@ pub fn Score.lost_locks(self) -> Int { @speakers.sum(speaker => speaker.lost_loc
 
 pub fn Score.strays(self) -> Int { @speakers.sum(speaker => speaker.strays) }
 
-pub fn Score.total_unmuted(self) -> Int { @unmuted_steps.sum() }
+pub fn Score.total_unmuted(self) -> Int { @speakers.sum(speaker => speaker.unmuted_steps) }
 
 // The figures that can have a target.
 pub data Figures {

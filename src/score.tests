@@ -6,7 +6,8 @@ import ./network { Conditions }
 import ./room { SpeakerPlan, TelevisionPlan }
 import ./rooms
 import ./schedule { Period }
-import ./simulation { Frame }
+import ./simulation { Frame, Reading }
+import ./speaker { Glitches }
 
 fn with_pause(take network: Conditions, pause: Period) -> Room {
   Room {
@@ -17,7 +18,7 @@ fn with_pause(take network: Conditions, pause: Period) -> Room {
 }
 
 // The samples in the first speaker's gaps, its lost locks and its empty buffers.
-fn glitches_in(room: Room) -> (Size, Size, Size) {
+fn glitches_in(room: Room) -> (i128, Size, Size) {
   speaker = one_run(room, rooms.firm()).0.speakers[0]
   (speaker.gap_samples, speaker.lost_locks, speaker.empty_buffers)
 }
@@ -50,11 +51,48 @@ test "pooled runs score as if they were one" {
   expect first.time_to_lock() is none
 }
 
+test "a pool has one score for each speaker, with the worst of its extremes and the total of the rest" {
+  slow = made_up.run_of([playing([muted()]), playing([muted()]), playing([heard(1ms)])])
+  glitches = Glitches { gap_samples: 7, lost_lock: true, ran_empty: true }
+  flaky = made_up.run_of([
+    playing([Reading { ..heard(-7ms), correction_ppm: 50.0 }]),
+    playing([Reading { ..muted(), glitches }]),
+  ])
+
+  var pooled = Score { speakers: [] }
+  for run in each([slow, flaky, slow, flaky], [flaky, flaky, slow, slow]) { pooled.merge(run) }
+  expect pooled.offset.rms() == 5ms
+  expect pooled.speakers == [
+    SpeakerScore {
+      time_to_lock: 2s,
+      longest_mute: 1s,
+      unmuted_steps: 4,
+      offset: pooled.offset,
+      peak_correction_ppm: 50.0,
+      least_buffered: 0s,
+      lost_locks: 2,
+      strays: 2,
+      empty_buffers: 2,
+      lost_mute: 2s,
+      gap_samples: 14,
+    },
+  ]
+}
+
+test "a pool's gaps can add up to more than an Int holds" {
+  year = Score { speakers: [SpeakerScore { gap_samples: 8760h.seconds() * 10_000_000 }] }
+  var pooled = Score { speakers: [] }
+  for _ in 0..30_000 { pooled.merge(year) }
+  expect pooled.speakers[0].gap_samples > Int.max_value()
+}
+
 test "each run takes the next seed" {
   plan = SpeakerPlan { ..rooms.perfect(), network: Conditions { jitter: 1ms } }
   room = Room { ..rooms.with_speakers([plan]), seed: u64.max_value() }
   alone = [room.seed, 0].map(seed => one_run(Room { ..room, seed }, rooms.firm()).0.speakers[0])
-  expect trial(room, rooms.firm(), 2).score.speakers == alone and alone[0] != alone[1]
+  var both = copy alone[0]
+  both.merge(alone[1])
+  expect trial(room, rooms.firm(), 2).score.speakers == [both] and alone[0] != alone[1]
 }
 
 test "a trial keeps each run's own figures, which its seed reproduces" {

@@ -42,7 +42,7 @@ test "gains that stray are left out too, even if the targets allow it" {
 }
 
 test "gains with no offset are chosen only if there are no others" {
-  score = Score { speakers: [SpeakerScore { time_to_lock: 0s }], unmuted_steps: [10] }
+  score = Score { speakers: [SpeakerScore { time_to_lock: 0s, unmuted_steps: 10 }] }
   unheard = Trial { ..with_runs("unheard", 0s), score }
   expect choose(no_lost_locks, [unheard, with_runs("far", 1s)]) == (named("far"), [])
   expect choose(no_lost_locks, [unheard]) == (named("unheard"), [])
