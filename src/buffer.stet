@@ -194,7 +194,7 @@ fn add_span(edit spans: List<Span>, added: Span) {
 // Returns how many samples it removed.
 fn remove_before(edit spans: List<Span>, cursor: Size) -> Size {
   removed = spans.sum(span => span.size() - span.part_from(cursor).size())
-  spans = spans.map(span => span.part_from(cursor))
+  for edit span in spans { span = span.part_from(cursor) }
   spans.retain(span => span.size() > 0)
   removed
 }
