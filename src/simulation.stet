@@ -217,6 +217,7 @@ pub fn run<E>(room: Room, gains: Gains, observe: fn(Frame) fails E) -> List<Buff
     }
 
     var speakers = List<Reading?>()
+    speakers.reserve(stations.size)
     for edit station in stations {
       if time < station.crystal.switched_on {
         speakers.push(none)
