@@ -4,9 +4,9 @@ import ./gate { LockRule }
 import ./made_up { heard, muted, playing }
 import ./network { Conditions }
 import ./room { SpeakerPlan, TelevisionPlan }
-import ./rooms
+import ./rooms { Trouble, periods, readings_in }
 import ./schedule { Period }
-import ./simulation { Frame, Reading }
+import ./simulation { Reading }
 import ./speaker { Glitches }
 
 fn with_pause(take network: Conditions, pause: Period) -> Room {
@@ -108,27 +108,17 @@ test "a trial keeps each run's own figures, which its seed reproduces" {
   }
 }
 
-data Trouble { at: u8, length: u8 }
-
-fn periods(troubles: [Trouble]) -> List<Period> {
-  troubles.first_items(4).map(trouble => {
-    Period { start: Int(trouble.at) * 30ms, length: Int(trouble.length) * 5ms }
-  })
-}
-
-fn frames_of(room: Room, gains: Gains) -> List<Frame> {
-  var frames = List<Frame>()
-  _ = simulation.run(room, gains, frame => frames.push(frame))
-  frames
-}
-
 test "with no pauses, a speaker misses just the time since its first lock that it was silent" (
   seed: u64,
   lead_steps: u8,
   loss: u8,
   outages: List<Trouble>,
 ) {
-  network = Conditions { audio_loss_percent: F64(loss) / 10.0, outages: periods(outages) }
+  network = Conditions {
+    audio_loss_percent: F64(loss) / 10.0,
+    outages: periods(outages.first_items(4), 30ms, 5ms),
+  }
+
   room = Room {
     ..rooms.with_speakers([SpeakerPlan { ..rooms.perfect(), network }]),
     duration: 8s,
@@ -136,7 +126,7 @@ test "with no pauses, a speaker misses just the time since its first lock that i
     seed,
   }
 
-  readings = frames_of(room, rooms.firm()).filter_map(frame => frame.speakers[0])
+  readings = readings_in(rooms.frames(room, rooms.firm()))
   first_lock = readings.find_where(reading => not reading.is_muted) else readings.size
   var silent = readings[first_lock..].count(reading => not reading.is_sounding)
 
@@ -170,7 +160,11 @@ test "missing audio is the gaps, and the whole of each mute that follows a count
   plans = [2ms, 60ms].map(delay => SpeakerPlan {
     ..rooms.perfect(),
     clock: Drift { cold_ppm: F64(drift) * 10.0 },
-    network: Conditions { delay, timing_loss_percent: 10.0, outages: periods(outages) },
+    network: Conditions {
+      delay,
+      timing_loss_percent: 10.0,
+      outages: periods(outages.first_items(4), 30ms, 5ms),
+    },
   })
 
   room = Room {
@@ -179,14 +173,14 @@ test "missing audio is the gaps, and the whole of each mute that follows a count
     seed,
     lock: LockRule { tolerance: 1ms, hold: Int(hold_steps % 32) * 10ms, resync: 1ms },
     timing: Timing { interval: 100ms, holdover: 250ms },
-    television: TelevisionPlan { pauses: periods(pauses) },
+    television: TelevisionPlan { pauses: periods(pauses.first_items(4), 30ms, 5ms) },
   }
 
   // This model looks ahead from each lost lock.
-  frames = frames_of(room, rooms.firm())
+  frames = rooms.frames(room, rooms.firm())
   var gaps = 0, muted_steps = 0
   for speaker in 0..plans.size {
-    readings = frames.filter_map(frame => frame.speakers[speaker])
+    readings = readings_in(frames, speaker)
     for step in 1..frames.size {
       if frames[step - 1].is_paused { continue }
       gaps += readings[step].glitches.gap_samples

@@ -3,17 +3,13 @@ import ./filter { Timing }
 import ./gate { LockRule }
 import ./network { Conditions }
 import ./room { TelevisionPlan }
-import ./rooms { firm, perfect, repeating }
+import ./rooms { Trouble, firm, perfect, periods, readings_in, repeating }
 import ./schedule { Period }
 import ./stream { Stream }
 import ./units { PositiveMilliseconds }
 
 // The readings of a room's first speaker, from when it joins.
-fn readings(room: Room, gains: Gains) -> List<Reading> {
-  var all = List<Reading>()
-  _ = run(room, gains, frame => if frame.speakers[0] is some(reading) { all.push(reading) })
-  all
-}
+fn readings(room: Room, gains: Gains) -> List<Reading> { readings_in(rooms.frames(room, gains)) }
 
 fn last_reading(room: Room, gains: Gains) -> Reading {
   readings(room, gains).last() else panic("it never joined")
@@ -107,15 +103,15 @@ test "a speaker hears of a resumption, even if the television's clock hasn't mov
 // The true times at which a room's first speaker is handed audio, and replies.
 fn deliveries(room: Room) -> (List<Duration>, List<Duration>) {
   var audio = List<Duration>(), replies = List<Duration>()
-  _ = run(room, firm(), frame => {
-    reading = frame.speakers[0] else return
+  for frame in rooms.frames(room, firm()) {
+    reading = frame.speakers[0] else continue
     for message in reading.input.inbox {
       match message {
         :audio(_) => audio.push(frame.time)
         :timing(_) => replies.push(frame.time)
       }
     }
-  })
+  }
 
   (audio, replies)
 }
@@ -160,14 +156,8 @@ test "all gains meet the same luck, and another seed doesn't" {
 
 // What each speaker is told at each step, from when it joins.
 fn inputs(room: Room, gains: Gains) -> List<List<Input>> {
-  var all = List.filled(room.speakers.size, List<Input>())
-  _ = run(room, gains, frame => {
-    for at, joined in frame.speakers {
-      if joined is some(reading) { all[at].push(reading.input) }
-    }
-  })
-
-  all
+  frames = rooms.frames(room, gains)
+  List.filled_by(room.speakers.size, at => readings_in(frames, at).map(reading => reading.input))
 }
 
 // Speakers that are all alike, on links with jitter and loss.
@@ -307,8 +297,7 @@ fn counted(drift: Drift, switched_on: Duration, from: Duration, to: Duration) ->
 
 // A speaker that's heard truly gains on the picture by just its clock's drift and its correction.
 fn check_playback(room: Room, gains: Gains) {
-  var frames = List<Frame>()
-  _ = run(room, gains, frame => frames.push(frame))
+  frames = rooms.frames(room, gains)
   for step, frame in frames {
     previous = frames.get(step - 1) else continue
     shown = if previous.is_paused {
@@ -351,20 +340,10 @@ test "each of several speakers acts on what it's told alone, and plays at its co
   check_playback(room, firm())
 
   // They were all heard, so there was something to check.
-  var was_heard = [false; 3]
-  _ = run(room, firm(), frame => {
-    for at, joined in frame.speakers {
-      if joined is some(reading) and reading.is_sounding { was_heard[at] = true }
-    }
-  })
-
-  expect was_heard == [true; 3]
-}
-
-data Trouble { at: u8, length: u8 }
-
-fn Trouble.period(self) -> Period {
-  Period { start: Int(@at) * 40ms, length: Int(@length) * 10ms }
+  frames = rooms.frames(room, firm())
+  for at in 0..3 {
+    expect readings_in(frames, at).any(reading => reading.is_sounding)
+  }
 }
 
 test "the rules hold in a troubled room" (
@@ -388,11 +367,11 @@ test "the rules hold in a troubled room" (
       jitter: Int(jitter) * 20us,
       timing_loss_percent: F64(loss) / 4.0,
       audio_loss_percent: F64(loss) / 20.0,
-      outages: outages.map(outage => outage.period()),
+      outages: periods(outages, 40ms, 10ms),
     },
   }
 
-  television = TelevisionPlan { pauses: pauses.map(pause => pause.period()) }
+  television = TelevisionPlan { pauses: periods(pauses, 40ms, 10ms) }
   room = Room { ..rooms.with_speakers([plan]), duration: 15s, seed, television }
   gains = Gains { name: "any", kp: F64(kp) / 20.0, ki: F64(ki) / 50.0 }
   check_rules(room, gains)
@@ -436,7 +415,7 @@ test "each packet is sent once more, unchanged, in the first step that's late en
     ..rooms.with_speakers([plan, SpeakerPlan { ..plan, joins_at: Int(joins) * 10ms }]),
     duration: 4s,
     step: step_ms * 1ms,
-    television: TelevisionPlan { clock: drift, pauses: pauses.map(pause => pause.period()) },
+    television: TelevisionPlan { clock: drift, pauses: periods(pauses, 40ms, 10ms) },
   }
 
   // This model keeps each packet until its copy is due. The copy is taken first.
@@ -495,7 +474,7 @@ test "a speaker plays each sample once if either copy came in time, and only mis
   network = Conditions {
     jitter: Int(jitter) * 100us,
     audio_loss_percent: F64(loss) / 5.0,
-    outages: outages.first_items(2).map(outage => outage.period()),
+    outages: periods(outages.first_items(2), 40ms, 10ms),
   }
 
   room = Room {
@@ -504,7 +483,7 @@ test "a speaker plays each sample once if either copy came in time, and only mis
     seed,
     stream: Stream { sample_rate: 1000, lead: 100ms, repeat_after: Int(repeat_ms) * 1ms + 1ms },
     lock: LockRule { tolerance: 30ms, hold: 0s, resync: 30ms },
-    television: TelevisionPlan { pauses: pauses.map(pause => pause.period()) },
+    television: TelevisionPlan { pauses: periods(pauses, 40ms, 10ms) },
   }
 
   told = inputs(room, firm())[0]
@@ -544,13 +523,6 @@ test "on a sound link, copies change nothing that's heard, even with a buffer th
   expect run(repeated, firm(), _ => {})[0].no_room == run(room, firm(), _ => {})[0].no_room
 }
 
-// Pauses and outages that are close enough together to overlap, from the start of a run.
-fn crowded(troubles: [Trouble]) -> List<Period> {
-  troubles.first_items(4).map(trouble => {
-    Period { start: Int(trouble.at) * 10ms, length: Int(trouble.length) * 3ms }
-  })
-}
-
 test "a buffer two steps longer than the lead only runs out of room if its speaker plays behind" (
   seed: u64,
   step_ms: StepMs,
@@ -565,6 +537,7 @@ test "a buffer two steps longer than the lead only runs out of room if its speak
   pauses: List<Trouble>,
   outages: List<Trouble>,
 ) {
+  // The pauses and outages are close enough together to overlap, from the start of the run.
   step = step_ms * 1ms
   lead = Int(lead_ms) * 1ms + 1ms
   plan = SpeakerPlan {
@@ -576,7 +549,7 @@ test "a buffer two steps longer than the lead only runs out of room if its speak
       return_delay: Int(return_delay) * 200us,
       jitter: Int(jitter) * 200us,
       audio_loss_percent: F64(loss) / 5.0,
-      outages: crowded(outages),
+      outages: periods(outages.first_items(4), 10ms, 3ms),
     },
   }
 
@@ -587,7 +560,7 @@ test "a buffer two steps longer than the lead only runs out of room if its speak
     step,
     seed,
     stream: Stream { lead },
-    television: TelevisionPlan { clock, pauses: crowded(pauses) },
+    television: TelevisionPlan { clock, pauses: periods(pauses.first_items(4), 10ms, 3ms) },
   }
 
   for each_room in [room, repeating(room, Int(repeat_ms) * 3ms + 1ms)] {
