@@ -2,10 +2,18 @@
 import ./score { Score, Trial }
 
 // It kept each speaker unmuted for at least nine tenths as long as the rival did.
-pub spec fn keeps_up_with(score: Score, rival: Score) -> Bool {
+spec fn keeps_up_with(score: Score, rival: Score) -> Bool {
   every at in 0..rival.speakers.size {
     at < score.speakers.size
       and 10 * score.speakers[at].unmuted_steps >= 9 * rival.speakers[at].unmuted_steps
+  }
+}
+
+pub spec fn keeps_up_with_all_that_locked(trial: Trial, rivals: [Trial]) -> Bool {
+  every rival in rivals {
+    if rival.score.speakers.all(speaker => speaker.time_to_lock is not none) {
+      keeps_up_with(trial.score, rival.score)
+    }
   }
 }
 
@@ -40,11 +48,8 @@ pub data Field { kept: List<Trial>, left_out: List<Trial> }
 
 pub fn sort_out(trials: [Trial]) -> Field {
   claim every trial in result.kept {
-    (any given in trials { identical(given, trial) }) and every rival in trials {
-      if rival.score.speakers.all(speaker => speaker.time_to_lock is not none) {
-        keeps_up_with(trial.score, rival.score)
-      }
-    }
+    (any given in trials { identical(given, trial) })
+      and keeps_up_with_all_that_locked(trial, trials)
   }
 
   claim every trial in result.kept {

@@ -45,7 +45,7 @@ pub fn comparison(room: Room, runs: Runs, trials: [Trial]) -> Text {
     ])
   }
 
-  "{heading(room, runs)}\n\n{aligned(rows)}\n{verdict(trials)}"
+  "{heading(room, runs)}\n\n{aligned(rows)}\n{winners(trials)}"
 }
 
 // One row for each set of gains, with a star on what misses a target, and then the verdict.
@@ -54,7 +54,7 @@ pub fn against_targets(
   targets: Targets,
   runs: Runs,
   trials: [Trial],
-  decided: Verdict,
+  verdict: Verdict,
 ) -> Text {
   var rows = header([
     ("", "gains"),
@@ -87,7 +87,7 @@ pub fn against_targets(
     ])
   }
 
-  lines = tuning_verdict(decided, runs).map(line => "{printf.replace_control_chars(line)}\n")
+  lines = verdict_lines(verdict, runs).map(line => "{printf.replace_control_chars(line)}\n")
   "{heading(room, runs)}\n\n{aligned(rows)}\n{lines.join("")}"
 }
 
@@ -95,16 +95,16 @@ fn starred(is_missed: Bool, figure: Str) -> Text {
   if is_missed { "*{figure}" } else { figure }
 }
 
-fn tuning_verdict(decided: Verdict, runs: Runs) -> List<Text> {
+fn verdict_lines(verdict: Verdict, runs: Runs) -> List<Text> {
   var lines = List<Text>()
-  if not decided.left_out.is_empty() {
-    lines.push("Left out for muting: {decided.left_out.map(gains => gains.name).join(", ")}")
+  if not verdict.left_out.is_empty() {
+    lines.push("Left out for muting: {verdict.left_out.map(gains => gains.name).join(", ")}")
   }
 
-  if decided.choice is some(choice) {
+  if verdict.choice is some(choice) {
     lines.push("Chosen: {choice.gains.name}")
     lines.push(confirmation(choice, runs))
-  } else if decided.left_out.is_empty() {
+  } else if verdict.left_out.is_empty() {
     lines.push("No gains passed every run.")
   } else {
     lines.push("No gains are left to choose from.")
@@ -193,16 +193,11 @@ fn heading(room: Room, runs: Runs) -> Text {
   "{speakers} for {room.duration.float_seconds()} s, {seeds} {room.seed}"
 }
 
-fn verdict(trials: [Trial]) -> Text {
+// The best gains by each measure, and those that are left out for muting.
+fn winners(trials: [Trial]) -> Text {
   // No gains can win a title by keeping a speaker quiet.
   claim before best(_, candidates, _) {
-    every candidate in candidates {
-      every rival in trials {
-        if rival.score.speakers.all(speaker => speaker.time_to_lock is not none) {
-          muting.keeps_up_with(candidate.score, rival.score)
-        }
-      }
-    }
+    every candidate in candidates { muting.keeps_up_with_all_that_locked(candidate, trials) }
   }
 
   muting.Field { kept, left_out } = muting.sort_out(trials)
@@ -221,7 +216,7 @@ fn best(title: Str, trials: [Trial], measure: fn(Score) -> Duration?) -> Text {
   naming(title, trials.filter(trial => measure(trial.score) == lowest))
 }
 
-// A line of the verdict, or nothing if there's nobody to name.
+// A line of the winners, or nothing if there's nobody to name.
 fn naming(title: Str, trials: [Trial]) -> Text {
   if trials.is_empty() { return "" }
   names = trials.map(trial => trial.gains.name)

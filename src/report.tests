@@ -16,24 +16,24 @@ fn locking(name: Str, time_to_lock: Duration?, lost_locks: Size = 0) -> Trial {
 
 test "gains don't win by leaving a speaker muted, or by losing more locks" {
   trials = [locking("silent", none), locking("flaky", 1s, 2), locking("steady", 9s, 1)]
-  expect verdict(trials).lines()[1..]
+  expect winners(trials).lines()[1..]
     == ["  quickest to lock:       steady", "  left out for muting:    flaky"]
-  expect verdict(trials[..1]) == "No gains locked every speaker.\n"
+  expect winners(trials[..1]) == "No gains locked every speaker.\n"
 }
 
 test "a tie names all the winners" {
   trials = [locking("a", 2s), locking("b", 3s), locking("c", 2s)]
-  expect verdict(trials).lines()[1..] == ["  quickest to lock:       a, c"]
+  expect winners(trials).lines()[1..] == ["  quickest to lock:       a, c"]
 }
 
 test "an integral gets closer to the picture than kp alone" {
   plan = SpeakerPlan { ..rooms.perfect(), clock: Drift { cold_ppm: 40.0 } }
   room = rooms.with_speakers([plan, SpeakerPlan { ..plan, name: "twin" }])
   trials = [rooms.firm(), Gains { name: "plain", kp: 0.2 }].map(gains => score.trial(room, gains))
-  expect verdict(trials).lines()[3] == "  closest to the picture: firm"
+  expect winners(trials).lines()[3] == "  closest to the picture: firm"
 }
 
-fn verdict_on(room: Room) -> Text { verdict(room.gains.map(gains => score.trial(room, gains))) }
+fn winners_in(room: Room) -> Text { winners(room.gains.map(gains => score.trial(room, gains))) }
 
 test "gains don't win by still being muted when an outage costs the others a lock" {
   network = Conditions { outages: [Period { start: 20s, length: 500ms }] }
@@ -46,7 +46,7 @@ test "gains don't win by still being muted when an outage costs the others a loc
   }
 
   expect room.gains.map(gains => score.trial(room, gains).score.lost_locks()) == [1, 0]
-  expect verdict_on(room).lines()[1..]
+  expect winners_in(room).lines()[1..]
     == ["  quickest to lock:       firm", "  closest to the picture: firm"]
 }
 
@@ -63,7 +63,7 @@ test "gains that let a speaker stray are left out, and not those that lose it to
   expect scores[0].lost_locks() == 1 and scores[0].strays() == 0
   expect scores[1].strays() == scores[1].lost_locks() - 1
   expect not muting.is_heard_far_more(scores[0], scores[1])
-  expect verdict_on(room).lines()[1..] == [
+  expect winners_in(room).lines()[1..] == [
     "  quickest to lock:       firm",
     "  closest to the picture: firm",
     "  left out for muting:    weak",
@@ -88,7 +88,7 @@ test "gains don't win by leaving the speakers muted for good after a pause" {
     gains: [rooms.firm(), Gains { name: "weak", kp: 0.1 }],
   }
 
-  expect verdict_on(room).lines()[1..] == [
+  expect winners_in(room).lines()[1..] == [
     "  quickest to lock:       firm",
     "  closest together:       firm",
     "  closest to the picture: firm",
@@ -109,7 +109,7 @@ test "gains that are closer, and are heard whenever their rival is, always beat 
   seconds: List<(Second, Bool)>,
 ) {
   good = playing("good", seconds.map(both => both.0), 1ms)
-  text = verdict([playing("quiet", quieter(seconds), 2ms), good])
+  text = winners([playing("quiet", quieter(seconds), 2ms), good])
   expect text.contains("closest to the picture: good\n") == seconds.any(both => not both.0.is_muted)
 }
 
@@ -122,7 +122,7 @@ fn cut_off(mutes: [Bool]) -> List<Second> {
 test "locks that are lost with the link don't count against any gains" (mutes: List<(Bool, Bool)>) {
   near = playing("near", cut_off(mutes.map(both => both.0)), 1ms)
   far = playing("far", cut_off(mutes.map(both => both.1)), 2ms)
-  expect verdict([near, far]).contains("closest to the picture: near\n")
+  expect winners([near, far]).contains("closest to the picture: near\n")
 }
 
 test "the closer gains win, unless they kept a speaker unmuted for under nine tenths as long" (
@@ -132,7 +132,7 @@ test "the closer gains win, unless they kept a speaker unmuted for under nine te
   place = each(0..3)
   ours = [first_run, second_run].map(run => run.map(both => both.0))
   theirs = [first_run, second_run].map(run => run.map(both => both.1))
-  text = verdict([
+  text = winners([
     Trial { gains: Gains { name: "near", kp: 0.0 }, score: made_up.of_runs(ours, place, 1ms) },
     Trial { gains: Gains { name: "far", kp: 0.0 }, score: made_up.of_runs(theirs, place, 2ms) },
   ])
@@ -170,25 +170,25 @@ fn Outcome.is_left_out(self, all: [Outcome]) -> Bool {
 test "of any sets that tie, just the quiet and the straying ones are left out" (
   outcomes: List<Outcome>,
 ) {
-  var trials = List<Trial>(), winners = List<Text>(), left_out = List<Text>()
+  var trials = List<Trial>(), kept = List<Text>(), left_out = List<Text>()
   for at, outcome in outcomes {
     trials.push(outcome.trial("{at}"))
     if not outcome.is_locked { continue }
-    if outcome.is_left_out(outcomes) { left_out.push("{at}") } else { winners.push("{at}") }
+    if outcome.is_left_out(outcomes) { left_out.push("{at}") } else { kept.push("{at}") }
   }
 
   var lines = List<Text>()
-  if not winners.is_empty() { lines.push("  quickest to lock:       {winners.join(", ")}") }
+  if not kept.is_empty() { lines.push("  quickest to lock:       {kept.join(", ")}") }
   if not left_out.is_empty() {
     lines.push("  left out for muting:    {left_out.join(", ")}")
   }
 
-  expect verdict(trials).lines()[1..].join("\n") == lines.join("\n")
+  expect winners(trials).lines()[1..].join("\n") == lines.join("\n")
 }
 
 test "nine tenths is still exact when the runs add up to more than a Duration can hold" {
   (years, winner) = each((45_000, "near"), (44_999, "far"))
-  text = verdict([
+  text = winners([
     Trial { gains: Gains { name: "near", kp: 0.0 }, score: made_up.of_years(years, 1ms) },
     Trial { gains: Gains { name: "far", kp: 0.0 }, score: made_up.of_years(50_000, 2ms) },
   ])
@@ -215,7 +215,7 @@ test "each title goes by its own measure, and the offset's by its rms" {
     with_offsets("apart", [1ms, -1ms]),
     with_offsets("near", [0ms, 1200us]),
   ]
-  expect verdict(trials).lines()[2..]
+  expect winners(trials).lines()[2..]
     == ["  closest together:       agreed", "  closest to the picture: near"]
 }
 

@@ -18,17 +18,21 @@ pub fn Verdict.is_confirmed(self) -> Bool {
   @choice is some(choice) and choice.fresh.first_failed is none
 }
 
+spec fn passed_every_run(trial: Trial, targets: Targets) -> Bool {
+  trial.runs.all(run => targets.passes(run))
+}
+
 // `trials` are those of all the room's gains, with `runs` runs each.
 pub fn decide(room: Room, targets: Targets, runs: Runs, trials: [Trial]) -> Verdict {
   claim if result.choice is some(choice) {
     any trial in trials {
-      identical(trial.gains, choice.gains) and trial.runs.all(run => targets.passes(run))
+      identical(trial.gains, choice.gains) and passed_every_run(trial, targets)
     }
   }
 
   // There's a choice whenever gains that aren't left out passed every run.
   claim (result.choice is not none)
-    == muting.sort_out(trials).kept.any(trial => trial.runs.all(run => targets.passes(run)))
+    == muting.sort_out(trials).kept.any(trial => passed_every_run(trial, targets))
 
   // A comparison of the same trials wouldn't list the choice as left out for muting.
   claim if result.choice is some(choice) {
@@ -47,8 +51,8 @@ pub fn decide(room: Room, targets: Targets, runs: Runs, trials: [Trial]) -> Verd
       and not targets.are_met_by(score.figures_on(room, choice.gains, seed))
   }
 
-  (chosen, left_out) = choose(targets, trials)
-  gains = chosen else return Verdict { left_out, choice: none }
+  Selection { best, left_out } = choose(targets, trials)
+  gains = best else return Verdict { left_out, choice: none }
 
   // If these fail, no other gains are tried, since that would be choosing by luck again.
   fresh_seed = room.seed +% u64(runs)
@@ -62,25 +66,25 @@ pub fn decide(room: Room, targets: Targets, runs: Runs, trials: [Trial]) -> Verd
   Verdict { left_out, choice: Choice { gains, fresh_seed, fresh: targets.tally(fresh.runs) } }
 }
 
-// Returns the best gains, and those that passed every run but are left out for muting.
-fn choose(targets: Targets, trials: [Trial]) -> (Gains?, List<Gains>) {
+// Of the gains that passed every run, those that are left out for muting, and the best of the rest.
+data Selection { best: Gains?, left_out: List<Gains> = [] }
+
+fn choose(targets: Targets, trials: [Trial]) -> Selection {
   // The choice passed every run, and didn't win by keeping a speaker quiet.
-  claim if result.0 is some(chosen) {
+  claim if result.best is some(chosen) {
     any trial in trials {
       identical(trial.gains, chosen)
-        and trial.runs.all(run => targets.passes(run))
-        and every rival in trials {
-          if rival.score.speakers.all(speaker => speaker.time_to_lock is not none) {
-            muting.keeps_up_with(trial.score, rival.score)
-          }
-        }
+        and passed_every_run(trial, targets)
+        and muting.keeps_up_with_all_that_locked(trial, trials)
     }
   }
 
   // Gains that miss a target are still rivals, as they are in a comparison.
   field = muting.sort_out(trials)
-  best = passing(targets, field.kept).min_by(rank)?.gains
-  (best, passing(targets, field.left_out).map(trial => trial.gains))
+  Selection {
+    best: passing(targets, field.kept).min_by(rank)?.gains,
+    left_out: passing(targets, field.left_out).map(trial => trial.gains),
+  }
 }
 
 fn passing(targets: Targets, trials: [Trial]) -> List<Trial> {

@@ -18,34 +18,35 @@ fn with_runs(name: Str, offset: Duration, heard: Size = 10, lost: [Int] = [0, 0]
 
 test "the lowest rms offset is chosen, and a tie goes to the first listed" {
   trials = [with_runs("far", 101us), with_runs("z", -100us), with_runs("a", 100us)]
-  expect choose(no_lost_locks, trials) == (named("z"), [])
+  expect choose(no_lost_locks, trials) == Selection { best: named("z") }
 }
 
 test "one failed run rules gains out, however close they are" {
   lucky = with_runs("lucky", 1us, lost: each([1, 0, 0], [0, 1, 0], [0, 0, 1]))
-  expect choose(no_lost_locks, [lucky, with_runs("sure", 1ms)]) == (named("sure"), [])
-  expect choose(no_lost_locks, [lucky]) == (none, [])
+  expect choose(no_lost_locks, [lucky, with_runs("sure", 1ms)]) == Selection { best: named("sure") }
+  expect choose(no_lost_locks, [lucky]) == Selection { best: none }
 }
 
 test "gains are left out for muting beside a rival that fails, and only listed if they pass" {
   quiet = with_runs("quiet", 1us, heard: 8)
   failing = [with_runs("loud", 1ms, lost: [1]), with_runs("both", 1us, heard: 8, lost: [1])]
-  expect choose(no_lost_locks, [quiet]) == (named("quiet"), [])
-  expect choose(no_lost_locks, [quiet] + failing) == (none, [named("quiet")])
+  expect choose(no_lost_locks, [quiet]) == Selection { best: named("quiet") }
+  expect choose(no_lost_locks, [quiet] + failing)
+    == Selection { best: none, left_out: [named("quiet")] }
 }
 
 test "gains that stray are left out too, even if the targets allow it" {
   var straying = with_runs("straying", 1us, lost: [1])
   straying.score.speakers[0].strays = 1
   expect choose(Targets { lost_locks: 1 }, [straying, with_runs("steady", 1ms)])
-    == (named("steady"), [named("straying")])
+    == Selection { best: named("steady"), left_out: [named("straying")] }
 }
 
 test "gains with no offset are chosen only if there are no others" {
   score = Score { speakers: [SpeakerScore { time_to_lock: 0s, unmuted_steps: 10 }] }
   unheard = Trial { ..with_runs("unheard", 0s), score }
-  expect choose(no_lost_locks, [unheard, with_runs("far", 1s)]) == (named("far"), [])
-  expect choose(no_lost_locks, [unheard]) == (named("unheard"), [])
+  expect choose(no_lost_locks, [unheard, with_runs("far", 1s)]) == Selection { best: named("far") }
+  expect choose(no_lost_locks, [unheard]) == Selection { best: named("unheard") }
 }
 
 type FewRuns = Int where 1 <= it <= 3
