@@ -1,6 +1,7 @@
-// Readings and scores that no simulation made, for the tests of several modules.
+// Readings, scores and trials that no simulation made, for the tests of several modules.
+import ./controller { Gains }
 import ./meter { Meter }
-import ./score { Runs, Score }
+import ./score { Runs, Score, SpeakerScore, Trial }
 import ./simulation { Frame, Reading }
 import ./speaker { Glitches }
 
@@ -83,4 +84,13 @@ pub fn of_years(runs: Runs, offset: Duration) -> Score {
   var pooled = Score { speakers: [] }
   for _ in 0..runs { pooled.merge(year) }
   pooled
+}
+
+pub fn named(name: Str) -> Gains { Gains { name, kp: 0.0 } }
+
+pub fn trial(name: Str, take score: Score) -> Trial { Trial { gains: named(name), score } }
+
+// Its one speaker has no offset, and each lock that it lost was lost by straying.
+pub fn locked_after(name: Str, time_to_lock: Duration?, strays: Size = 0) -> Trial {
+  trial(name, Score { speakers: [SpeakerScore { time_to_lock, lost_locks: strays, strays }] })
 }

@@ -1,5 +1,5 @@
 import ./clock { Drift }
-import ./made_up { Second }
+import ./made_up { Second, named }
 import ./network { Conditions }
 import ./room { SpeakerPlan }
 import ./rooms
@@ -7,13 +7,11 @@ import ./score { Figures, Run, Score, SpeakerScore }
 
 const no_lost_locks = Targets { lost_locks: 0 }
 
-fn named(name: Str) -> Gains { Gains { name, kp: 0.0 } }
-
 // Its one speaker is heard for that many seconds, and it has a run for each count of lost locks.
 fn with_runs(name: Str, offset: Duration, heard: Size = 10, lost: [Int] = [0, 0]) -> Trial {
   seconds = List.filled(heard, Second { is_muted: false, has_estimate: true })
   runs = lost.map(lost_locks => Run { seed: 1, figures: Figures { lost_locks } })
-  Trial { gains: named(name), score: made_up.of_seconds(seconds, offset), runs }
+  Trial { ..made_up.trial(name, made_up.of_seconds(seconds, offset)), runs }
 }
 
 test "the lowest rms offset is chosen, and a tie goes to the first listed" {
