@@ -67,10 +67,11 @@ pub fn parse(source: [u8]) -> Room {
 
 fn read_checked(source: [u8]) -> Room {
   var room = json.decode_strict<Room>(source)
-  if room.grid.take() is some(grid) {
-    room.gains.append(grid.sets())
-  } else if room.gains.is_empty() {
-    _ = json.parse(source).at("gains").items()  // This fails if they were left out.
+  if room.grid.take() is some(grid) { room.gains.append(grid.sets()) }
+
+  // A Room's gains are empty whether the file lists none or leaves them out.
+  if room.gains.is_empty() and not json.parse(source).at("gains").has_value() {
+    fail Invalid { message: "\"gains\": is needed" }
   }
 
   check_names("speakers", room.speakers.map(speaker => speaker.name))

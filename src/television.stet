@@ -15,7 +15,7 @@ pub fn Television.new(stream: Stream, now: Duration) -> Television {
 
 // `now` is the television's own clock. Returns the packet that goes to every speaker.
 pub fn Television.step(edit self, now: Duration, is_playing: Bool) -> Packet {
-  // No sample is sent twice, or left out.
+  // Each sample is in just one original packet. Copies come from a twin, in `simulation.run`.
   claim result.samples.first == old @sent and result.samples.end == @sent
 
   // No speaker takes a pause or a resumption for old news.
