@@ -2,7 +2,7 @@
 # Checks README.md's table of waits for a copy, and repeats through a long run.
 set -eu
 
-top=$(dirname "$0")/..
+. "$(dirname "$0")/readme"
 
 # Prints the example with 1% audio loss at the rear, and the given wait.
 lossy_room() {
@@ -14,7 +14,7 @@ for wait in null 10 50 110 120 130 140; do
   lossy_room $wait | "$PROGRAM" show - firm > shown
   awk -v wait=$wait '$1 == "rear" { print "| " wait " | " $10 " |"; exit }' shown
 done | sed 's/null/left out/' > measured
-sed -n '/^| left out /,/^$/p' "$top/README.md" | grep . | diff - measured
+readme_after '| `repeat_after_ms` | missing ms |' | grep -vx '|-|-|' | diff - measured
 
 # Over three hours, each ledger adds up as it's printed, and nothing is dropped for lack of room.
 for wait in 50 3600000; do

@@ -2,7 +2,8 @@
 # Runs the built program, $PROGRAM, on the example. It starts in an empty folder.
 set -eu
 
-room=$(dirname "$0")/../examples/living-room.json
+. "$(dirname "$0")/readme"
+room=$top/examples/living-room.json
 
 "$PROGRAM" compare "$room" > first
 grep -q 'closest to the picture: firm$' first
@@ -13,7 +14,7 @@ diff first second
 
 # The same file always gives the same report, which is the one in README.md.
 "$PROGRAM" compare "$room" --runs 20 > pooled
-sed -n '/^    4 speakers for 600 s/,/closest to the picture/{s/^    //;p;/closest to the picture/q;}' "$(dirname "$0")/../README.md" | diff - pooled
+readme_after '    tmp/main compare examples/living-room.json --runs 20' | diff - pooled
 
 # With a stricter lock, "ringing" keeps a speaker silent for minutes, so it mustn't win anything.
 sed 's/"lock": {[^}]*}/"lock": { "tolerance_ms": 0.05, "hold_s": 5, "resync_ms": 1 }/' "$room" > strict.json

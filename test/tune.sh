@@ -2,25 +2,16 @@
 # Follows README.md's example of tuning, and tunes a large grid.
 set -eu
 
-top=$(dirname "$0")/..
-
-# Prints the indented report that follows the given command in README.md.
-shown_after() {
-  awk -v command="    tmp/main $1" '
-    $0 == command { found = 1; next }
-    found && /^[^ ]/ { exit }
-    found && NF { print substr($0, 5) }' "$top/README.md"
-}
+. "$(dirname "$0")/readme"
 
 status=0
 "$PROGRAM" tune "$top/examples/tuning.json" --runs 20 > tuned || status=$?
 test "$status" = 3
-shown_after 'tune examples/tuning.json --runs 20' > expected
-grep . tuned | diff expected -
+readme_after '    tmp/main tune examples/tuning.json --runs 20' | diff - tuned
 
 "$PROGRAM" show "$top/examples/tuning.json" firm --seed 29 > shown
-shown_after 'show examples/tuning.json firm --seed 29' > expected
-head -n 8 shown | grep . | diff expected -
+readme_after '    tmp/main show examples/tuning.json firm --seed 29' > expected
+head -n 8 shown | diff expected -
 
 # 2,500 sets get a row each, in order, though they run on several cores.
 values=$(seq -s, 1 50)
