@@ -53,14 +53,11 @@ A run:
 A speaker:
 - It has no estimate until it has had four replies. Until then it keeps the newest audio, and what it
   lets go counts as dropped by a jump.
-- It's muted again when its estimate passes the resync limit, when its timestamps are too old to trust,
-  when its buffer runs empty, and at a pause. Each time it has to earn its lock again, so every pause is
-  followed by a short silence.
-- While it's muted and in place, it keeps playing silently, under the same limits, and those samples
-  count as consumed. While it's stopped, it keeps its correction.
+- While it plays silently, it's under the same limits, and the samples that it passes count as
+  consumed. While it's stopped, it keeps its correction.
 - If it's too far behind, it jumps forward. If it's too far ahead, it waits for the picture, and may then
   start less than a sample before where it stopped, while it's still muted.
-- Lost audio that no copy makes up for leaves a gap, which doesn't mute it unless the buffer is empty too.
+- A gap doesn't mute it, unless its buffer is empty too.
 
 Its buffer:
 - Lost audio isn't counted as delivered, nor is audio that's still on its way at the end.

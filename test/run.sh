@@ -1,9 +1,14 @@
 #!/bin/sh
-# Runs the built program, $PROGRAM, on the example. It starts in an empty folder.
+# Runs the built program, $PROGRAM, on the examples. It starts in an empty folder.
 set -eu
 
 . "$(dirname "$0")/readme"
 room=$top/examples/living-room.json
+
+# README.md's first example is the file that it names, and runs as shown.
+{ echo '{'; readme_after '    {'; } | diff - "$top/examples/smallest.json"
+"$PROGRAM" compare "$top/examples/smallest.json" > smallest
+readme_after '    tmp/main compare examples/smallest.json' | diff - smallest
 
 "$PROGRAM" compare "$room" > first
 grep -q 'closest to the picture: firm$' first
